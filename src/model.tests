@@ -1,0 +1,32 @@
+// A slow and obvious reading of the spec, which tries every combination. It calls none of the
+// program's code. Its numbers are small, so that gaps coincide and shims overlap.
+
+pub type SmallSize = Int where 0 <= it <= 15
+pub type FewPieces = Int where 1 <= it <= 3
+pub type Sizes = List<(SmallSize, FewPieces)> where 1 <= it.size <= 4
+pub data SmallPart { adds: Bool, sizes: Sizes }
+pub type SmallStack = List<SmallPart> where 1 <= it.size <= 3
+
+// The gap of every assembly that can be built from one piece of each part.
+pub fn assemblies(parts: [SmallPart]) -> List<Int> {
+  var gaps: List<Int> = [0]
+  for part in parts {
+    var next = List<Int>()
+    for gap in gaps {
+      for (size, pieces) in part.sizes {
+        for _ in 0..pieces {
+          next.push(if part.adds { gap + size } else { gap - size })
+        }
+      }
+    }
+
+    gaps = next
+  }
+
+  gaps
+}
+
+// Each gap, narrowest first, with the number of assemblies that have it.
+pub fn histogram(gaps: [Int]) -> List<(Int, Int)> {
+  Set.of(gaps).keys().sorted().map(gap => (gap, gaps.count(other => other == gap)))
+}

@@ -1,0 +1,172 @@
+// The parts of a stack, and how many combinations of them give each gap.
+import big { Nat }
+
+part proofs/stack
+
+// A gap in microns. It's wider than a size, so that adding up a stack's sizes can't overflow.
+pub type Gap = i128
+
+pub type Microns = Int where it >= 0
+pub type Pieces = Int where it >= 1
+
+// Whether a part's size widens the gap or narrows it.
+pub type Direction = add | subtract
+
+// How many pieces of a part were measured at one size.
+pub data Measurement { size: Microns, pieces: Pieces }
+
+pub data Part { name: Text, direction: Direction, measurements: List<Measurement> }
+
+// How many combinations of pieces give one gap, before any shim goes in.
+pub data Tally { gap: Gap, count: Nat }
+
+// The number of ways to pick one piece of each part.
+pub spec fn combinations(parts: [Part]) -> Int {
+  last = parts.last() else return 1
+  combinations(parts[..parts.size - 1]) * last.measurements.sum(each => each.pieces)
+}
+
+// The number of those combinations that give this gap.
+pub spec fn ways(parts: [Part], gap: Int) -> Int {
+  decreases parts.size
+
+  last = parts.last() else return if gap == 0 { 1 } else { 0 }
+  last.measurements.sum(each => {
+    each.pieces * ways(parts[..parts.size - 1], gap_without(gap, last.direction, each.size))
+  })
+}
+
+// What the gap was before a piece went in.
+pub spec fn gap_without(gap: Int, direction: Direction, size: Int) -> Int {
+  match direction {
+    :add => gap - size
+    :subtract => gap + size
+  }
+}
+
+pub spec fn total(tallies: [Tally]) -> Int { tallies.sum(tally => tally.count.value()) }
+
+pub spec fn gaps_ascend(tallies: [Tally]) -> Bool {
+  every later in 0..tallies.size {
+    every earlier in 0..later { tallies[earlier].gap < tallies[later].gap }
+  }
+}
+
+// Lists every gap that the parts can give, narrowest first.
+pub fn count_gaps(parts: [Part]) -> List<Tally> {
+  claim every tally in result { tally.count.value() == ways(parts, tally.gap) }
+  claim every gap: Gap {
+    ways(parts, gap) == 0 or any tally in result { tally.gap == gap }
+  }
+
+  claim total(result) == combinations(parts)
+  claim gaps_ascend(result)
+
+  var counts = Map<Gap, Nat>()
+  counts[0] = Nat.from_u64(1)
+  for at, part in parts {
+    invariant every gap: Exactly {
+      count_at(counts, gap.microns) == ways(parts[..at], gap.microns)
+    }
+
+    invariant sum_of(counts) == combinations(parts[..at])
+
+    prove every gap: Exactly {
+      ways(parts[..at + 1], gap.microns) == count_with(counts, part, gap.microns)
+    } by {
+      ways_step(parts[..at], part, counts, gap.microns)
+    }
+
+    counts = with_part(counts, part)
+  }
+
+  sorted_tallies(counts)
+}
+
+fn sorted_tallies(counts: Map<Gap, Nat>) -> List<Tally> {
+  claim every tally in result { counts.get(tally.gap) == tally.count }
+  claim every gap, _ in counts {
+    any tally in result { tally.gap == gap }
+  }
+
+  claim total(result) == sum_of(counts)
+  claim gaps_ascend(result)
+
+  var tallies = counts.entry_list().map(entry => Tally { gap: entry.key, count: entry.value })
+  prove total(tallies) == sum_of(counts)
+  prove every gap, _ in counts {
+    any tally in tallies { tally.gap == gap }
+  }
+
+  tallies.sort_by(tally => tally.gap)
+  tallies
+}
+
+// Returns the count for each gap once one more part is on the stack.
+fn with_part(counts: Map<Gap, Nat>, part: Part) -> Map<Gap, Nat> {
+  claim every gap: Exactly {
+    count_at(result, gap.microns) == count_with(counts, part, gap.microns)
+  }
+
+  claim sum_of(result) == sum_of(counts) * part.measurements.sum(each => each.pieces)
+
+  var next = Map<Gap, Nat>()
+  for at, measurement in part.measurements {
+    invariant every gap: Exactly {
+      count_at(next, gap.microns) == part.measurements[..at].sum(each => {
+        each.pieces * count_at(counts, gap_without(gap.microns, part.direction, each.size))
+      })
+    }
+
+    invariant sum_of(next) == sum_of(counts) * part.measurements[..at].sum(each => each.pieces)
+
+    shift = match part.direction {
+      :add => measurement.size
+      :subtract => -measurement.size
+    }
+
+    add_shifted(edit next, counts, shift, Nat.from_u64(u64(measurement.pieces)))
+  }
+
+  next
+}
+
+// Multiplies each of `counts` by `factor`, and adds it to `sums` at a gap that's `shift` wider.
+fn add_shifted(edit sums: Map<Gap, Nat>, counts: Map<Gap, Nat>, shift: Int, factor: Nat) {
+  claim every gap: Exactly {
+    count_at(sums, gap.microns)
+      == count_at(old sums, gap.microns) + factor.value() * count_at(counts, gap.microns - shift)
+  }
+
+  claim sum_of(sums) == sum_of(old sums) + factor.value() * sum_of(counts)
+
+  spec var done = 0
+  for gap, count in counts {
+    invariant every each: Exactly {
+      source = each.microns - shift
+      is_done = is_gap(source) and not _rest.has(source)
+      count_at(sums, each.microns)
+        == count_at(old sums, each.microns)
+          + if is_done { factor.value() * count_at(counts, source) } else { 0 }
+    }
+
+    invariant sum_of(sums) == sum_of(old sums) + factor.value() * done
+
+    spec done += count.value()
+    add_at(edit sums, gap + shift, count.mul(factor))
+  }
+
+  prove done == sum_of(counts)
+}
+
+fn add_at(edit sums: Map<Gap, Nat>, gap: Gap, amount: Nat) {
+  claim every each: Exactly {
+    count_at(sums, each.microns)
+      == count_at(old sums, each.microns) + if each.microns == gap { amount.value() } else { 0 }
+  }
+
+  claim sum_of(sums) == sum_of(old sums) + amount.value()
+
+  edit sum = sums.get_or_insert(gap, Nat.zero())
+  sum = sum.add(amount)
+}
