@@ -1,0 +1,70 @@
+// Which shim an assembly gets.
+import ./stack { Gap }
+
+// A shim's thickness in microns. The shim narrows the gap by that much.
+pub type Thickness = Int where it >= 1
+
+// The final gaps that the designer accepts, in microns. Both ends are included.
+pub data Allowed { low: Int, high: Int } where low <= high
+
+// Which shim an assembly gets when several would fix it.
+pub type Preference = thinnest | thickest | centered
+
+pub type Outcome = needs_no_shim | shim(Thickness) | unfixable
+
+pub spec fn is_within(allowed: Allowed, gap: Int) -> Bool { allowed.low <= gap <= allowed.high }
+
+// The assembly isn't good as it is, and none of these shims makes it so.
+pub spec fn is_unfixable(allowed: Allowed, gap: Int, shims: [Thickness]) -> Bool {
+  not is_within(allowed, gap) and every shim in shims { not is_within(allowed, gap - shim) }
+}
+
+// The preference takes `chosen` over `other`, or they're the same.
+pub spec fn prefers(
+  preference: Preference,
+  allowed: Allowed,
+  gap: Int,
+  chosen: Int,
+  other: Int,
+) -> Bool {
+  match preference {
+    :thinnest => chosen <= other
+    :thickest => chosen >= other
+    :centered => {
+      lead = margin(allowed, gap - chosen) - margin(allowed, gap - other)
+      lead > 0 or (lead == 0 and chosen <= other)
+    }
+  }
+}
+
+// How far a final gap is from the nearer limit. That's largest in the middle.
+pub spec fn margin(allowed: Allowed, gap: Int) -> Int { min(gap - allowed.low, allowed.high - gap) }
+
+pub fn Allowed.has(self, gap: Gap) -> Bool { @low <= gap <= @high }
+
+// Of the shims that fit, the one with the lowest rank is preferred.
+fn rank(preference: Preference, allowed: Allowed, gap: Gap, shim: Thickness) -> i128 {
+  match preference {
+    :thinnest => shim
+    :thickest => -shim
+    // This is twice the distance from the middle, which keeps it a whole number.
+    :centered => (2 * (gap - shim) - allowed.low - allowed.high).abs()
+  }
+}
+
+pub fn outcome(gap: Gap, allowed: Allowed, shims: [Thickness], preference: Preference) -> Outcome {
+  claim (result is :needs_no_shim) == is_within(allowed, gap)
+  claim (result is :unfixable) == is_unfixable(allowed, gap, shims)
+  claim if result is :shim(chosen) { shims.has(chosen) and is_within(allowed, gap - chosen) }
+  claim if result is :shim(chosen) {
+    every other in shims {
+      if is_within(allowed, gap - other) { prefers(preference, allowed, gap, chosen, other) }
+    }
+  }
+
+  if allowed.has(gap) { return :needs_no_shim }
+  fitting = shims.filter(shim => allowed.has(gap - shim))
+  chosen =
+    fitting.min_by(shim => (rank(preference, allowed, gap, shim), shim)) else return :unfixable
+  :shim(chosen)
+}
