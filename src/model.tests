@@ -30,3 +30,25 @@ pub fn assemblies(parts: [SmallPart]) -> List<Int> {
 pub fn histogram(gaps: [Int]) -> List<(Int, Int)> {
   Set.of(gaps).keys().sorted().map(gap => (gap, gaps.count(other => other == gap)))
 }
+
+pub type SmallGap = Int where -8 <= it <= 8
+pub type SmallShim = Int where 1 <= it <= 20
+pub type SmallCatalog = List<SmallShim> where 1 <= it.size <= 6
+pub type UpToFive = Int where 0 <= it <= 5
+
+// The allowed gap runs from `low` to `low + width`.
+pub data Shop { low: SmallGap, width: UpToFive, catalog: SmallCatalog, stock: UpToFive }
+
+pub fn Shop.accepts(self, gap: Int) -> Bool { @low <= gap <= @low + @width }
+
+fn Shop.rescues(self, gaps: [Int], shims: [Int]) -> Int {
+  gaps.count(gap => not @accepts(gap) and shims.any(shim => @accepts(gap - shim)))
+}
+
+// Tries every set of shims. A tie goes to the smaller set, and then to the thicker shims.
+pub fn Shop.best_set(self, gaps: [Int]) -> List<Int> {
+  var sets: List<List<Int>> = [[]]
+  for shim in Set.of(@catalog).keys().sorted() { sets.append(sets.map(set => set + [Int(shim)])) }
+  sets.retain(set => set.size <= @stock)
+  sets.max_by(set => (@rescues(gaps, set), -set.size, set)) else panic("the empty set is there")
+}

@@ -1,0 +1,172 @@
+// Chooses the shims to stock.
+//
+// Going up from the narrowest gap, each gap is either left alone or given a shim. That shim may as
+// well be the thickest one that fits, since it reaches furthest into the wider gaps still to come.
+// So each gap has just two options, and dynamic programming compares them, in one pass over the
+// gaps for each shim that's stocked.
+import big { Nat }
+import ./demand { lost }
+import ./fit { Allowed, Thickness, is_within }
+import ./stack { Tally }
+
+part proofs/choose
+
+// The thickest shim that fits a gap, and the index of the first gap that's too wide for it.
+data Cover { shim: Thickness, next: Size }
+
+// The two options at one gap. `at_stake` is how many combinations are lost if it's left alone.
+data Step { at_stake: Nat, cover: Cover? }
+
+// The best that can be done with some number of shims, starting from each gap: how many
+// combinations are lost, and whether that gap gets its cover. `losses` ends with a zero, for no
+// gaps at all.
+data Pass { losses: List<Nat>, covers: List<Bool> }
+
+pub spec fn is_from(catalog: [Thickness], shims: [Thickness]) -> Bool {
+  every shim in shims { catalog.has(shim) }
+}
+
+// Returns the set of at most `limit` shims that rescues the most, thinnest first. Of the sets that
+// tie, it returns the smallest, and then the one with the thickest shims.
+pub fn best_shims(
+  tallies: [Tally],
+  allowed: Allowed,
+  catalog: [Thickness],
+  limit: Int,
+) -> List<Thickness> {
+  require limit >= 0
+  proved require stack.gaps_ascend(tallies)
+  claim result.size <= limit and is_from(catalog, result)
+  claim every other: List<Thickness> {
+    if is_from(catalog, other) and other.size <= limit {
+      lost(tallies, allowed, result) <= lost(tallies, allowed, other)
+    }
+  }
+
+  claim every other: List<Thickness> {
+    if is_from(catalog, other) and other.size < result.size {
+      lost(tallies, allowed, result) < lost(tallies, allowed, other)
+    }
+  }
+
+  steps = steps_for(tallies, allowed, catalog)
+  var losses = run_pass(steps, none, proof_only(0)).losses
+  var decisions = List<List<Bool>>()
+  while decisions.size < limit {
+    invariant decisions.size <= limit
+    invariant are_losses(steps, decisions.size, losses)
+    invariant every at, covers in decisions { are_covers(steps, at + 1, covers) }
+    invariant decisions.size == 0 or helps(steps, decisions.size)
+
+    pass = run_pass(steps, losses, proof_only(decisions.size + 1))
+    if pass.losses[0].compare(losses[0]) >= 0 { break }  // Nothing that's left can be rescued.
+    losses = pass.losses
+    decisions.push(pass.covers)
+  }
+
+  shims = follow(steps, decisions)
+  proof picks_are_sound(tallies, allowed, catalog, steps, decisions.size, 0)
+  prove every other: List<Thickness> {
+    if is_from(catalog, other) {
+      (if other.size <= limit {
+        lost(tallies, allowed, shims) <= lost(tallies, allowed, other)
+      })
+        and (if other.size < shims.size {
+          lost(tallies, allowed, shims) < lost(tallies, allowed, other)
+        })
+    }
+  } by {
+    picks_are_best(tallies, allowed, catalog, steps, decisions.size, other)
+  }
+
+  shims
+}
+
+fn steps_for(tallies: [Tally], allowed: Allowed, catalog: [Thickness]) -> List<Step> {
+  proved require stack.gaps_ascend(tallies)
+  claim are_steps(tallies, allowed, catalog, result)
+
+  sorted = catalog.sorted()
+  var steps = List<Step>()
+  for at, tally in tallies {
+    invariant steps.size == at
+    invariant every done, step in steps { is_step(tallies, allowed, catalog, done, step) }
+
+    at_stake = if allowed.has(tally.gap) { Nat.zero() } else { tally.count }
+    cover = cover_for(tallies, allowed, sorted, at)
+    prove is_cover(tallies, allowed, catalog, at, cover)
+    steps.push(Step { at_stake, cover })
+  }
+
+  steps
+}
+
+fn cover_for(tallies: [Tally], allowed: Allowed, catalog: [Thickness], at: Size) -> Cover? {
+  proved require at < tallies.size and stack.gaps_ascend(tallies) and catalog.is_sorted()
+  claim is_cover(tallies, allowed, catalog, at, result)
+
+  gap = tallies[at].gap
+  thin_enough = catalog.partition_point(shim => gap - shim >= allowed.low)
+  shim = try catalog[..thin_enough].last()
+  if gap - shim > allowed.high { return none }
+  Cover { shim, next: tallies.partition_point(tally => tally.gap - shim <= allowed.high) }
+}
+
+// Works out the pass for `slots` shims, from the losses with one shim fewer, if there's such a
+// pass.
+fn run_pass(steps: [Step], with_one_fewer: [Nat]?, slots: ProofOnly<Int>) -> Pass {
+  proved require slots >= 0
+  proved require if with_one_fewer is some(fewer) {
+    slots > 0 and are_losses(steps, slots - 1, fewer)
+  } else {
+    slots == 0
+  }
+
+  claim are_losses(steps, slots, result.losses) and are_covers(steps, slots, result.covers)
+
+  var losses = List.filled(steps.size + 1, Nat.zero()), covers = List.filled(steps.size, false)
+  for at, step in reverse steps {
+    invariant losses.size == steps.size + 1 and covers.size == steps.size
+    invariant every done in at..losses.size {
+      losses[done].value() == least_loss(steps, slots, done)
+    }
+
+    invariant every done in at..covers.size { covers[done] == should_cover(steps, slots, done) }
+    invariant every left in 0..at { not covers[left] }
+
+    losses[at] = step.at_stake.add(losses[at + 1])
+    if with_one_fewer is some(fewer)
+        and step.cover is some(cover)
+        and fewer[cover.next].compare(losses[at]) < 0 {
+      losses[at] = fewer[cover.next]
+      covers[at] = true
+    }
+
+    prove losses[at].value() == least_loss(steps, slots, at)
+    prove covers[at] == should_cover(steps, slots, at)
+  }
+
+  Pass { losses, covers }
+}
+
+// Collects the shims that the passes decided on. `decisions[n]` is for when n + 1 shims are left.
+fn follow(steps: [Step], decisions: [List<Bool>]) -> List<Thickness> {
+  proved require every at, covers in decisions { are_covers(steps, at + 1, covers) }
+  claim result == picks(steps, decisions.size, 0)
+
+  var shims = List<Thickness>(), slots = decisions.size, at = 0
+  while slots > 0 and at < steps.size {
+    invariant 0 <= at and 0 <= slots <= decisions.size
+    invariant shims + picks(steps, slots, at) == picks(steps, decisions.size, 0)
+
+    if decisions[slots - 1][at] and steps[at].cover is some(cover) {
+      shims.push(cover.shim)
+      slots -= 1
+      at = cover.next
+    } else {
+      at += 1
+    }
+  }
+
+  shims
+}

@@ -1,0 +1,92 @@
+// Credits every assembly to exactly one outcome.
+import big { Nat }
+import ./fit { Allowed, Outcome, Preference, Thickness, outcome }
+import ./stack { Tally }
+
+// How many combinations have each outcome.
+pub data Demand { needs_no_shim: Nat, by_shim: Map<Thickness, Nat>, unfixable: Nat }
+
+// How many combinations these shims leave unfixable.
+pub spec fn lost(tallies: [Tally], allowed: Allowed, shims: [Thickness]) -> Int {
+  tallies.sum(tally => if fit.is_unfixable(allowed, tally.gap, shims) {
+    tally.count.value()
+  } else {
+    0
+  })
+}
+
+pub spec fn Demand.shimmed(self) -> Int { @by_shim.values().sum(count => count.value()) }
+
+pub fn Demand.count(self, wanted: Outcome) -> Nat {
+  match wanted {
+    :needs_no_shim => @needs_no_shim
+    :shim(thickness) => @by_shim.get(thickness) else Nat.zero()
+    :unfixable => @unfixable
+  }
+}
+
+// The combinations that end up within the allowed gap, with a shim or without.
+pub fn Demand.fixed(self) -> Nat {
+  claim result.value() == @needs_no_shim.value() + @shimmed()
+
+  counts = @by_shim.values()
+  var sum = @needs_no_shim
+  for at, count in counts {
+    invariant sum.value() == @needs_no_shim.value() + counts[..at].sum(each => each.value())
+
+    sum = sum.add(count)
+  }
+
+  sum
+}
+
+fn Demand.add(edit self, credited: Outcome, amount: Nat) {
+  claim every each: Outcome {
+    @count(each).value()
+      == (old self).count(each).value() + if each == credited { amount.value() } else { 0 }
+  }
+
+  claim @needs_no_shim.value() + @shimmed() + @unfixable.value()
+    == (old self).needs_no_shim.value()
+      + (old self).shimmed()
+      + (old self).unfixable.value()
+      + amount.value()
+
+  match credited {
+    :needs_no_shim => @needs_no_shim = @needs_no_shim.add(amount)
+    :shim(thickness) => @by_shim[thickness] = @count(credited).add(amount)
+    :unfixable => @unfixable = @unfixable.add(amount)
+  }
+}
+
+pub fn credit(
+  tallies: [Tally],
+  allowed: Allowed,
+  shims: [Thickness],
+  preference: Preference,
+) -> Demand {
+  claim result.needs_no_shim.value() + result.shimmed() + result.unfixable.value()
+    == stack.total(tallies)
+  claim result.unfixable.value() == lost(tallies, allowed, shims)
+  claim every each: Outcome {
+    result.count(each).value() == tallies.sum(tally => {
+      if outcome(tally.gap, allowed, shims, preference) == each { tally.count.value() } else { 0 }
+    })
+  }
+
+  var demand = Demand { needs_no_shim: Nat.zero(), by_shim: Map(), unfixable: Nat.zero() }
+  for at, tally in tallies {
+    invariant demand.needs_no_shim.value() + demand.shimmed() + demand.unfixable.value()
+      == stack.total(tallies[..at])
+    invariant demand.count(:unfixable).value() == lost(tallies[..at], allowed, shims)
+    invariant every each: Outcome {
+      demand.count(each).value() == tallies[..at].sum(done => {
+        if outcome(done.gap, allowed, shims, preference) == each { done.count.value() } else { 0 }
+      })
+    }
+
+    demand.add(outcome(tally.gap, allowed, shims, preference), tally.count)
+  }
+
+  demand
+}
