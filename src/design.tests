@@ -1,0 +1,91 @@
+const valid = "gap -5 10\ncatalog 30 20\nstock 2\nprefer centered\nadd Front housing\n100 3\n"
+
+test "reads every kind of line" {
+  expect parse(valid + "catalog 25\nsubtract Shaft\n  90 1\n  91 0\n  90 2") == Design {
+    parts: [
+      Part {
+        name: "Front housing",
+        direction: :add,
+        measurements: [Measurement { size: 100, pieces: 3 }],
+      },
+      Part {
+        name: "Shaft",
+        direction: :subtract,
+        measurements: [Measurement { size: 90, pieces: 1 }, Measurement { size: 90, pieces: 2 }],
+      },
+    ],
+    allowed: Allowed { low: -5, high: 10 },
+    catalog: [30, 20, 25],
+    stock: 2,
+    preference: :centered,
+  }
+}
+
+test "comments, blank lines, tabs, CR LF and a byte-order mark change nothing" {
+  expect parse(valid.replace("\n", each(" # note\n", "\n\n", "\r\n"))) == parse(valid)
+  expect parse(valid.replace(" ", "\t")) == parse(valid)
+  expect parse("\u{feff}{valid}") == parse(valid)
+}
+
+test "a bad line is refused, with its number" {
+  cases: List<(Text, Problem)> = [
+    ("gaps 1 2", :unknown_line),
+    ("gap 1", :bad_gap),
+    ("gap 1 2.5", :bad_gap),
+    ("gap 2 1", :backward_gap),
+    ("catalog", :bad_catalog),
+    ("catalog 5 0", :bad_catalog),
+    ("stock -1", :bad_stock),
+    ("stock 1 2", :bad_stock),
+    ("prefer cheapest", :bad_preference),
+    ("gap 1 2", :repeated_setting),
+    ("stock 2", :repeated_setting),
+    ("prefer thinnest", :repeated_setting),
+    ("add", :unnamed_part),
+    ("subtract Shaft", :empty_part),
+    ("subtract Shaft\n90 0\nadd Ring\n1 1", :empty_part),
+    ("100", :bad_measurement),
+    ("100 1 1", :bad_measurement),
+    ("100.5 1", :bad_measurement),
+    ("1,000 1", :bad_measurement),
+    ("-100 1", :bad_measurement),
+    ("100 -1", :bad_measurement),
+    ("- 1", :bad_measurement),
+    ("100 9223372036854775808", :too_large),
+  ]
+  for (text, problem) in cases { expect refusal(valid + text) == Invalid { line: 7, problem } }
+  expect refusal(concat([valid, [u8(0xff)]])) == Invalid { line: 7, problem: :not_utf8 }
+}
+
+test "a size outside a part is refused" {
+  expect refusal("100 3") == Invalid { line: 1, problem: :stray_measurement }
+  expect refusal(valid + "catalog 40 50\n  60 70")
+    == Invalid { line: 8, problem: :stray_measurement }
+}
+
+test "nothing may be left out" {
+  cases: List<(Text, Problem)> = [
+    ("gap", :no_gap),
+    ("catalog", :no_catalog),
+    ("stock", :no_stock),
+    ("prefer", :no_preference),
+  ]
+  for (word, problem) in cases {
+    expect refusal(valid.replace(word, "#")) == Invalid { line: none, problem }
+  }
+
+  expect refusal("") == Invalid { line: none, problem: :no_parts }
+}
+
+test "damaged input is refused, or still has pieces for every part" (position: u16, new_byte: u8?) {
+  var input = copy valid.bytes
+  index = Int(position) % input.size
+  if new_byte is some(byte) { input[index] = byte } else { input.truncate(index) }
+  design = parse(input) catch _ { return }
+  expect design.parts.size > 0 and design.parts.all(part => part.measurements.size > 0)
+}
+
+fn refusal(input: [u8]) -> Invalid? {
+  _ = parse(input) catch invalid { return invalid }
+  none
+}
