@@ -1,0 +1,48 @@
+// The whole answer for a design. Its claims tie the rules in NOTES.md to the design itself.
+import ./choose
+import ./demand { Demand }
+import ./design { Design }
+import ./fit { Thickness }
+import ./stack { Tally }
+
+pub data Plan { tallies: List<Tally>, shims: List<Thickness>, credited: Demand }
+
+pub fn plan_for(given: Design) -> Plan {
+  // Each gap has its exact count, and none is left out or listed twice.
+  claim every tally in result.tallies { tally.count.value() == stack.ways(given.parts, tally.gap) }
+  claim every gap: stack.Gap {
+    stack.ways(given.parts, gap) == 0 or any tally in result.tallies { tally.gap == gap }
+  }
+
+  claim stack.gaps_ascend(result.tallies)
+
+  // Fixed and unfixable assemblies add up to all combinations.
+  claim result.credited.fixed().value() + result.credited.unfixable.value()
+    == stack.combinations(given.parts)
+
+  // The shims are a set that the shop could stock, and no other such set leaves fewer unfixable.
+  claim result.shims.size <= given.stock and choose.is_from(given.catalog, result.shims)
+  claim result.credited.unfixable.value()
+    == demand.lost(result.tallies, given.allowed, result.shims)
+  claim every other: List<Thickness> {
+    if choose.is_from(given.catalog, other) and other.size <= given.stock {
+      result.credited.unfixable.value() <= demand.lost(result.tallies, given.allowed, other)
+    }
+  }
+
+  // Each outcome is credited with just the assemblies that the design's preference gives it.
+  claim every each: fit.Outcome {
+    result.credited.count(each).value() == result.tallies.sum(tally => {
+      if fit.outcome(tally.gap, given.allowed, result.shims, given.preference) == each {
+        tally.count.value()
+      } else {
+        0
+      }
+    })
+  }
+
+  tallies = stack.count_gaps(given.parts)
+  shims = choose.best_shims(tallies, given.allowed, given.catalog, given.stock)
+  credited = demand.credit(tallies, given.allowed, shims, given.preference)
+  Plan { tallies, shims, credited }
+}
