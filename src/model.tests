@@ -52,3 +52,15 @@ pub fn Shop.best_set(self, gaps: [Int]) -> List<Int> {
   sets.retain(set => set.size <= @stock)
   sets.max_by(set => (@rescues(gaps, set), -set.size, set)) else panic("the empty set is there")
 }
+
+// The shim that an assembly gets, of those in `stocked`, which has the thinnest first.
+pub fn Shop.shim_for(self, gap: Int, stocked: [Int], preference: Str) -> Int? {
+  if @accepts(gap) { return none }
+  fitting = stocked.filter(shim => @accepts(gap - shim))
+  middle = F64(@low) + F64(@width) / 2.0
+  match preference {
+    "thinnest" => fitting.first()
+    "thickest" => fitting.last()
+    else => fitting.sorted_by(shim => (F64(gap - shim) - middle).abs()).first()
+  }
+}

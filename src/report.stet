@@ -1,0 +1,95 @@
+// Writes a plan out for people to read.
+import big { Nat }
+import unicode
+import ./design { Design }
+import ./fit { Outcome, Preference }
+import ./plan { Plan }
+
+// Returns `count / total` of `whole`, rounded half up. Only an exact result is shown as 0 or as the
+// whole, so that a rare assembly never looks impossible.
+fn portion(count: Nat, total: Nat, whole: Int, places: Size) -> Text {
+  one = Nat.from_u64(1)
+  all_units = Nat.from_u64(u64(whole)).mul(Nat.from_u64(10).pow(places))
+  rounded = count.mul(all_units).to_integer().div_rounded(total.to_integer(), :half_up)
+    else panic("every part has a piece, so there's at least one combination")
+  units = rounded.magnitude
+  if units.is_zero() and not count.is_zero() { return "<{decimal(one, places)}" }
+  if units == all_units and count != total {
+    return ">{decimal(rounded.sub_int(1).magnitude, places)}"
+  }
+
+  decimal(units, places)
+}
+
+fn decimal(units: Nat, places: Size) -> Text {
+  var digits = units.decimal().pad_start(places + 1, '0')
+  digits.insert(digits.size - places, ".")
+  digits.with_commas()
+}
+
+fn percent(count: Nat, total: Nat) -> Text { portion(count, total, 100, 4) + "%" }
+
+fn label(outcome: Outcome) -> Text {
+  match outcome {
+    :needs_no_shim => "no shim needed"
+    :shim(thickness) => "shim {thickness}"
+    :unfixable => "unfixable"
+  }
+}
+
+table describe(preference: Preference) -> Str {
+  :thinnest => "the thinnest"
+  :thickest => "the thickest"
+  :centered => "the one that best centers the gap"
+}
+
+fn all_combinations(planned: Plan) -> Nat {
+  planned.credited.fixed().add(planned.credited.unfixable)
+}
+
+// Each gap that the parts can give, with its odds and what becomes of it.
+pub fn gap_table(given: Design, planned: Plan) -> Text {
+  total = all_combinations(planned)
+  var rows: List<List<Text>> = [["Gap", "Combinations", "Odds", "Outcome"]]
+  for tally in planned.tallies {
+    outcome = fit.outcome(tally.gap, given.allowed, planned.shims, given.preference)
+    count = tally.count.decimal().with_commas()
+    rows.push(["{tally.gap}", count, percent(tally.count, total), label(outcome)])
+  }
+
+  unicode.format_table(rows, [:right, :right, :right, :left])
+}
+
+// The shims to stock, and the demand for each.
+pub fn summary(given: Design, planned: Plan) -> Text {
+  shims = if planned.shims.is_empty() {
+    "none"
+  } else {
+    planned.shims.map(shim => "{shim}").join(" ")
+  }
+
+  """
+    Allowed gap: {given.allowed.low} to {given.allowed.high} microns
+    Shims to stock (at most {given.stock}): {shims}
+    If several shims fit, use {describe(given.preference)}.
+
+    {demand_table(planned)}
+    """
+}
+
+fn demand_table(planned: Plan) -> Text {
+  credited = planned.credited
+  total = all_combinations(planned)
+  var counts = planned.shims.map(shim => (label(:shim(shim)), credited.count(:shim(shim))))
+  counts.push((label(:needs_no_shim), credited.needs_no_shim))
+  counts.push(("all fixed", credited.fixed()))
+  counts.push((label(:unfixable), credited.unfixable))
+  counts.push(("total", total))
+
+  var rows: List<List<Text>> = [["Outcome", "Combinations", "Odds"]]
+  for (name, count) in counts {
+    rows.push([name, count.decimal().with_commas(), percent(count, total)])
+  }
+
+  unicode.format_table(rows, [:left, :right, :right])
+}
