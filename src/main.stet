@@ -1,4 +1,4 @@
-// shims FILE
+// shims [OPTIONS] FILE
 //
 // Reads a design, and prints the odds of each gap and the shims to stock.
 import cli
@@ -10,7 +10,8 @@ import ./report
 
 // Counts the part combinations for each gap, and picks the shims that rescue the most assemblies.
 data Options {
-  file: cli.FileOrDash,  // the design, or - for standard input
+  file: cli.FileOrDash,        // the design, or - for standard input
+  batch: report.Batch = 1000,  // give the expected demand for N assemblies
 }
 
 Options is cli.Cli { file as "FILE" }
@@ -38,7 +39,7 @@ fn main() -> u8 {
   planned = plan.plan_for(given)
   io.with_stdout(print => {
     print(report.gap_table(given, planned) + "\n")
-    print(report.summary(given, planned))
+    print(report.summary(given, planned, options.batch))
   }) catch e {
     return report_error(lost_output, "the output is incomplete: {e}")
   }

@@ -30,13 +30,13 @@ const summary_by_hand = """
   Shims to stock (at most 2): 10 30
   If several shims fit, use the thinnest.
 
-  Outcome         Combinations       Odds
-  shim 10                    6   50.0000%
-  shim 30                    3   25.0000%
-  no shim needed             2   16.6667%
-  all fixed                 11   91.6667%
-  unfixable                  1    8.3333%
-  total                     12  100.0000%
+  Outcome         Combinations       Odds  Expected per 1,000
+  shim 10                    6   50.0000%              500.00
+  shim 30                    3   25.0000%              250.00
+  no shim needed             2   16.6667%              166.67
+  all fixed                 11   91.6667%              916.67
+  unfixable                  1    8.3333%               83.33
+  total                     12  100.0000%            1,000.00
 
   """
 
@@ -49,6 +49,15 @@ test "prints the gaps and the demand, from a file or standard input" with scenar
   with_tool(() => {
     expect run_command("in") == expected
     expect run_command("-", input: by_hand) == expected
+  })
+}
+
+test "--batch scales the expected demand" with scenarios {
+  with_tool(() => {
+    printed = run_command("in --batch 50").stdout
+    expect printed.contains("Odds  Expected per 50\n")
+    expect printed.contains("shim 30                    3   25.0000%            12.50\n")
+    expect run_command("in --batch 0").exit_code == 2
   })
 }
 

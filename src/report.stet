@@ -5,6 +5,9 @@ import ./design { Design }
 import ./fit { Outcome, Preference }
 import ./plan { Plan }
 
+// A number of assemblies to be built.
+pub type Batch = Int where it >= 1
+
 // Returns `count / total` of `whole`, rounded half up. Only an exact result is shown as 0 or as the
 // whole, so that a rare assembly never looks impossible.
 fn portion(count: Nat, total: Nat, whole: Int, places: Size) -> Text {
@@ -60,8 +63,8 @@ pub fn gap_table(given: Design, planned: Plan) -> Text {
   unicode.format_table(rows, [:right, :right, :right, :left])
 }
 
-// The shims to stock, and the demand for each.
-pub fn summary(given: Design, planned: Plan) -> Text {
+// The shims to stock, and how many of each a batch is expected to use.
+pub fn summary(given: Design, planned: Plan, batch: Batch) -> Text {
   shims = if planned.shims.is_empty() {
     "none"
   } else {
@@ -73,11 +76,11 @@ pub fn summary(given: Design, planned: Plan) -> Text {
     Shims to stock (at most {given.stock}): {shims}
     If several shims fit, use {describe(given.preference)}.
 
-    {demand_table(planned)}
+    {demand_table(planned, batch)}
     """
 }
 
-fn demand_table(planned: Plan) -> Text {
+fn demand_table(planned: Plan, batch: Batch) -> Text {
   credited = planned.credited
   total = all_combinations(planned)
   var counts = planned.shims.map(shim => (label(:shim(shim)), credited.count(:shim(shim))))
@@ -86,10 +89,13 @@ fn demand_table(planned: Plan) -> Text {
   counts.push((label(:unfixable), credited.unfixable))
   counts.push(("total", total))
 
-  var rows: List<List<Text>> = [["Outcome", "Combinations", "Odds"]]
+  var rows: List<List<Text>> = [
+    ["Outcome", "Combinations", "Odds", "Expected per {batch.with_commas()}"],
+  ]
   for (name, count) in counts {
-    rows.push([name, count.decimal().with_commas(), percent(count, total)])
+    expected = portion(count, total, batch, 2)
+    rows.push([name, count.decimal().with_commas(), percent(count, total), expected])
   }
 
-  unicode.format_table(rows, [:left, :right, :right])
+  unicode.format_table(rows, [:left, :right, :right, :right])
 }
