@@ -12,6 +12,8 @@ import ./report
 data Options {
   file: cli.FileOrDash,        // the design, or - for standard input
   batch: report.Batch = 1000,  // give the expected demand for N assemblies
+  stock: design.Stock?,        // stock at most N thicknesses, whatever the design says
+  summary: Bool,               // leave out the table of gaps
 }
 
 Options is cli.Cli { file as "FILE" }
@@ -31,14 +33,15 @@ fn main() -> u8 {
     return report_error(unreadable_input, "{e}")
   }
 
-  given = design.parse(input) catch invalid {
+  var given = design.parse(input) catch invalid {
     place = if invalid.line is some(line) { "line {line}: " } else { "" }
     return report_error(invalid_design, "{place}{invalid.problem.message}")
   }
 
+  if options.stock is some(stock) { given.stock = stock }
   planned = plan.plan_for(given)
   io.with_stdout(print => {
-    print(report.gap_table(given, planned) + "\n")
+    if not options.summary { print(report.gap_table(given, planned) + "\n") }
     print(report.summary(given, planned, options.batch))
   }) catch e {
     return report_error(lost_output, "the output is incomplete: {e}")

@@ -61,6 +61,21 @@ test "--batch scales the expected demand" with scenarios {
   })
 }
 
+test "--summary leaves out the gaps" with scenarios {
+  with_tool(() => {
+    expect run_command("in --summary") == CommandResult { stdout: summary_by_hand }
+  })
+}
+
+test "--stock replaces the design's limit" with scenarios {
+  with_tool(() => {
+    expect run_command("in --stock 0").stdout.contains("(at most 0): none\n")
+    expect run_command("in --stock 1").stdout.contains("(at most 1): 10\n")
+    expect run_command("in --stock 9").stdout.contains("(at most 9): 10 20 30\n")
+    expect run_command("in --stock -1").exit_code == 2
+  })
+}
+
 test "each mistake has its message and exit code" with scenarios {
   with_tool(() => {
     expect run_command("-", input: "\nadd")
