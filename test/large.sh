@@ -1,0 +1,41 @@
+#!/bin/sh
+# Runs the built program, $PROGRAM, on a stack far larger than an engine's, and on the largest
+# numbers that a design can hold.
+set -eu
+
+# Prints the combinations on the row of the file `out` that starts with this label.
+count_of() { sed -n "s/^$1  *\([0-9,]*\) .*/\1/p" out | tr -d ,; }
+
+expect_equal() {
+  [ "$1" = "$2" ] || { echo "expected $2, but got $1"; exit 1; }
+}
+
+# 60 parts, each with 1,000 pieces in 100 sizes, make 10^180 combinations and 5,941 gaps.
+awk 'BEGIN {
+  print "gap 100 110\nstock 50\nprefer centered"
+  for (shim = 1; shim <= 10000; shim++) print "catalog", shim
+  for (part = 0; part < 60; part++) {
+    print (part % 2 ? "subtract" : "add"), "part", part
+    for (size = 0; size < 100; size++) print (part % 2 ? 50000 : 50150) + size, 10
+  }
+}' > large
+"$PROGRAM" large > out
+expect_equal "$(count_of total)" "$(printf '1%0180d' 0)"
+expect_equal "$(grep -c '^ *[0-9]' out)" 5941
+
+# The gaps form a bell around 4,500, so the best shims cover the middle 550 with no overlap.
+expect_equal "$(sed -n 's/^Shims to stock.*: //p' out)" "$(seq 4126 11 4665 | paste -sd ' ' -)"
+
+max=9223372036854775807
+cat > extreme <<END
+gap -9223372036854775808 $max
+catalog $max 1
+stock $max
+prefer centered
+add First
+$max $max
+add Second
+$max $max
+END
+"$PROGRAM" extreme --batch $max > out
+expect_equal "$(count_of "shim $max")" 85070591730234615847396907784232501249
