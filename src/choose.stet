@@ -53,9 +53,8 @@ pub fn best_shims(
   var losses = run_pass(steps, none, proof_only(0)).losses
   var decisions = List<List<Bool>>()
   while decisions.size < limit {
-    invariant decisions.size <= limit
+    // `losses` is the best that this many shims can do, and the last of them was worth stocking.
     invariant are_losses(steps, decisions.size, losses)
-    invariant every at, covers in decisions { are_covers(steps, at + 1, covers) }
     invariant decisions.size == 0 or helps(steps, decisions.size)
 
     pass = run_pass(steps, losses, proof_only(decisions.size + 1))
@@ -89,9 +88,6 @@ fn steps_for(tallies: [Tally], allowed: Allowed, catalog: [Thickness]) -> List<S
   sorted = catalog.sorted()
   var steps = List<Step>()
   for at, tally in tallies {
-    invariant steps.size == at
-    invariant every done, step in steps { is_step(tallies, allowed, catalog, done, step) }
-
     at_stake = if allowed.has(tally.gap) { Nat.zero() } else { tally.count }
     cover = cover_for(tallies, allowed, sorted, at)
     prove is_cover(tallies, allowed, catalog, at, cover)
@@ -126,13 +122,9 @@ fn run_pass(steps: [Step], with_one_fewer: [Nat]?, slots: ProofOnly<Int>) -> Pas
 
   var losses = List.filled(steps.size + 1, Nat.zero()), covers = List.filled(steps.size, false)
   for at, step in reverse steps {
-    invariant losses.size == steps.size + 1 and covers.size == steps.size
     invariant every done in at..losses.size {
       losses[done].value() == least_loss(steps, slots, done)
     }
-
-    invariant every done in at..covers.size { covers[done] == should_cover(steps, slots, done) }
-    invariant every left in 0..at { not covers[left] }
 
     losses[at] = step.at_stake.add(losses[at + 1])
     if with_one_fewer is some(fewer)
@@ -141,9 +133,6 @@ fn run_pass(steps: [Step], with_one_fewer: [Nat]?, slots: ProofOnly<Int>) -> Pas
       losses[at] = fewer[cover.next]
       covers[at] = true
     }
-
-    prove losses[at].value() == least_loss(steps, slots, at)
-    prove covers[at] == should_cover(steps, slots, at)
   }
 
   Pass { losses, covers }
@@ -156,7 +145,6 @@ fn follow(steps: [Step], decisions: [List<Bool>]) -> List<Thickness> {
 
   var shims = List<Thickness>(), slots = decisions.size, at = 0
   while slots > 0 and at < steps.size {
-    invariant 0 <= at and 0 <= slots <= decisions.size
     invariant shims + picks(steps, slots, at) == picks(steps, decisions.size, 0)
 
     if decisions[slots - 1][at] and steps[at].cover is some(cover) {

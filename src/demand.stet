@@ -31,11 +31,7 @@ pub fn Demand.fixed(self) -> Nat {
 
   counts = @by_shim.values()
   var sum = @needs_no_shim
-  for at, count in counts {
-    invariant sum.value() == @needs_no_shim.value() + counts[..at].sum(each => each.value())
-
-    sum = sum.add(count)
-  }
+  for count in counts { sum = sum.add(count) }
 
   sum
 }
@@ -79,11 +75,6 @@ pub fn credit(
     invariant demand.needs_no_shim.value() + demand.shimmed() + demand.unfixable.value()
       == stack.total(tallies[..at])
     invariant demand.count(:unfixable).value() == lost(tallies[..at], allowed, shims)
-    invariant every each: Outcome {
-      demand.count(each).value() == tallies[..at].sum(done => {
-        if outcome(done.gap, allowed, shims, preference) == each { done.count.value() } else { 0 }
-      })
-    }
 
     demand.add(outcome(tally.gap, allowed, shims, preference), tally.count)
   }

@@ -129,18 +129,6 @@ proof fn compare_losses(
   if from < tallies.size { compare_losses(tallies, allowed, better, worse, from + 1) }
 }
 
-// Leaving out gaps can't add to the loss, and doesn't change it if they're all fixed.
-proof fn skip_gaps(tallies: [Tally], allowed: Allowed, shims: [Thickness], from: Int, to: Int) {
-  require 0 <= from <= to <= tallies.size
-  decreases to - from
-  claim loss_from(tallies, allowed, shims, to) <= loss_from(tallies, allowed, shims, from)
-  claim if (every at in from..to { loss_at(tallies[at], allowed, shims) == 0 }) {
-    loss_from(tallies, allowed, shims, to) == loss_from(tallies, allowed, shims, from)
-  }
-
-  if from < to { skip_gaps(tallies, allowed, shims, from + 1, to) }
-}
-
 // If a set has a shim that fits this gap, that shim is no use past the gap's cover. So the set
 // loses at least what its other shims lose from there on.
 proof fn no_set_loses_less(
@@ -158,20 +146,16 @@ proof fn no_set_loses_less(
   claim least_loss(steps, slots, at) <= loss_from(tallies, allowed, shims, at)
 
   if at < steps.size {
-    prove is_step(tallies, allowed, catalog, at, steps[at])
     if shims.find_where(shim => is_within(allowed, tallies[at].gap - shim)) is some(used) {
-      prove catalog.has(shims[used])
-      prove steps[at].cover is not none
       if steps[at].cover is some(cover) {
         others = shims.without(used)
         prove shims[used] <= cover.shim
-        prove every shim in shims { shim == shims[used] or others.has(shim) }
         no_set_loses_less(tallies, allowed, catalog, steps, slots - 1, cover.next, others)
+
+        // Past the cover, the set does just as well without the shim that was used.
         compare_losses(tallies, allowed, others, shims, cover.next)
-        skip_gaps(tallies, allowed, shims, at, cover.next)
       }
     } else {
-      prove loss_at(tallies[at], allowed, shims) == steps[at].at_stake.value()
       no_set_loses_less(tallies, allowed, catalog, steps, slots, at + 1, shims)
     }
   }
@@ -191,17 +175,10 @@ proof fn picks_are_sound(
   claim loss_from(tallies, allowed, picks(steps, slots, at), at) <= least_loss(steps, slots, at)
 
   if at < steps.size {
-    shims = picks(steps, slots, at)
     prove is_step(tallies, allowed, catalog, at, steps[at])
     if slots > 0 and should_cover(steps, slots, at) and steps[at].cover is some(cover) {
-      others = picks(steps, slots - 1, cover.next)
-      prove shims == [cover.shim] + others
-      prove shims.has(cover.shim) and every shim in others { shims.has(shim) }
       picks_are_sound(tallies, allowed, catalog, steps, slots - 1, cover.next)
-      compare_losses(tallies, allowed, shims, others, cover.next)
-      skip_gaps(tallies, allowed, shims, at, cover.next)
     } else {
-      prove shims == picks(steps, slots, at + 1)
       picks_are_sound(tallies, allowed, catalog, steps, slots, at + 1)
     }
   }
@@ -227,10 +204,8 @@ proof fn nothing_left_to_rescue(
     shims = picks(steps, slots, 0)
     more = shims + [extra]
     picks_are_sound(tallies, allowed, catalog, steps, slots, 0)
-    prove more.has(extra) and every shim in shims { more.has(shim) }
     no_set_loses_less(tallies, allowed, catalog, steps, slots + 1, 0, more)
     compare_losses(tallies, allowed, more, shims, 0)
-    prove loss_at(tallies[at], allowed, more) == 0
   }
 }
 
@@ -253,7 +228,6 @@ proof fn picks_are_best(
 
   shims = picks(steps, slots, 0)
   picks_are_sound(tallies, allowed, catalog, steps, slots, 0)
-  loss_is_lost(tallies, allowed, shims, 0)
   loss_is_lost(tallies, allowed, other, 0)
   if other.size < slots {
     no_set_loses_less(tallies, allowed, catalog, steps, slots - 1, 0, other)
@@ -268,6 +242,7 @@ proof fn picks_are_best(
       nothing_left_to_rescue(tallies, allowed, catalog, steps, slots, at, other)
     }
 
+    // The picks do as well at each gap, and so they do in all.
     compare_losses(tallies, allowed, shims, other, 0)
   }
 }

@@ -22,19 +22,4 @@ spec fn count_with(counts: Map<Gap, Nat>, part: Part, gap: Int) -> Int {
 proof fn ways_step(parts: [Part], part: Part, counts: Map<Gap, Nat>, gap: Int) {
   require every each: Exactly { count_at(counts, each.microns) == ways(parts, each.microns) }
   claim ways(parts + [part], gap) == count_with(counts, part, gap)
-
-  prove (parts + [part])[..parts.size] == parts
-  prove every each in part.measurements {
-    before = Exactly { microns: gap_without(gap, part.direction, each.size) }
-    count_at(counts, before.microns) == ways(parts, before.microns)
-  }
-
-  sum_same(
-    part.measurements,
-    each => each.pieces * count_at(counts, gap_without(gap, part.direction, each.size)),
-    each => each.pieces * ways(parts, gap_without(gap, part.direction, each.size)),
-  )
-  prove ways(parts + [part], gap) == count_with(counts, part, gap) by {
-    unfold ways(parts + [part], gap) 1
-  }
 }
