@@ -42,6 +42,12 @@ pub spec fn margin(allowed: Allowed, gap: Int) -> Int { min(gap - allowed.low, a
 
 pub fn Allowed.has(self, gap: Gap) -> Bool { @low <= gap <= @high }
 
+// Whether this shim brings the gap within the limits. It moves the limits and not the gap, since
+// that can't overflow.
+fn Allowed.fits(self, gap: Gap, shim: Thickness) -> Bool {
+  i128(@low) + shim <= gap <= i128(@high) + shim
+}
+
 // Of the shims that fit, the one with the lowest rank is preferred.
 fn rank(preference: Preference, allowed: Allowed, gap: Gap, shim: Thickness) -> i128 {
   match preference {
@@ -53,6 +59,8 @@ fn rank(preference: Preference, allowed: Allowed, gap: Gap, shim: Thickness) -> 
 }
 
 pub fn outcome(gap: Gap, allowed: Allowed, shims: [Thickness], preference: Preference) -> Outcome {
+  claim never panics
+  claim terminates
   claim (result is :needs_no_shim) == is_within(allowed, gap)
   claim (result is :unfixable) == is_unfixable(allowed, gap, shims)
   claim if result is :shim(chosen) { shims.has(chosen) and is_within(allowed, gap - chosen) }
@@ -63,7 +71,7 @@ pub fn outcome(gap: Gap, allowed: Allowed, shims: [Thickness], preference: Prefe
   }
 
   if allowed.has(gap) { return :needs_no_shim }
-  fitting = shims.filter(shim => allowed.has(gap - shim))
+  fitting = shims.filter(shim => allowed.fits(gap, shim))
   chosen =
     fitting.min_by(shim => (rank(preference, allowed, gap, shim), shim)) else return :unfixable
   :shim(chosen)

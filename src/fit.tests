@@ -26,3 +26,8 @@ test "of two shims that are equally centered, the thinner is used" {
   expect outcome(50, allowed, [37, 33], :centered) == :shim(33)
   expect outcome(50, Allowed { low: -3, high: 0 }, [53, 52, 51, 50], :centered) == :shim(51)
 }
+
+test "the narrowest and widest gaps are unfixable, and don't overflow" {
+  gap = each(i128.min_value(), i128.max_value())
+  expect outcome(gap, allowed, [1, Int.max_value()], each(Preference.all)) == :unfixable
+}
