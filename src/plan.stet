@@ -30,6 +30,16 @@ pub fn plan_for(given: Design) -> Plan {
     }
   }
 
+  // Every smaller set leaves more unfixable.
+  claim every other: List<Thickness> {
+    if choose.is_from(given.catalog, other) and other.size < result.shims.size {
+      result.credited.unfixable.value() < demand.lost(result.tallies, given.allowed, other)
+    }
+  }
+
+  // The shims are listed thinnest first, and none of them twice.
+  claim choose.shims_ascend(result.shims)
+
   // Each outcome is credited with just the assemblies that the design's preference gives it.
   claim every each: fit.Outcome {
     result.credited.count(each).value() == result.tallies.sum(tally => {

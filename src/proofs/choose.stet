@@ -184,6 +184,55 @@ proof fn picks_are_sound(
   }
 }
 
+// A shim that's too thin for every gap from `at` on is thinner than all that are picked there.
+proof fn picks_are_thicker(
+  tallies: [Tally],
+  allowed: Allowed,
+  catalog: [Thickness],
+  steps: [Step],
+  slots: Int,
+  at: Int,
+  thin: Int,
+) {
+  require are_steps(tallies, allowed, catalog, steps), 0 <= at <= steps.size, slots >= 0
+  require every far in at..tallies.size { tallies[far].gap - thin > allowed.high }
+  decreases steps.size - at
+  claim every shim in picks(steps, slots, at) { thin < shim }
+
+  if at < steps.size {
+    prove is_step(tallies, allowed, catalog, at, steps[at])
+    if slots > 0 and should_cover(steps, slots, at) and steps[at].cover is some(cover) {
+      picks_are_thicker(tallies, allowed, catalog, steps, slots - 1, cover.next, thin)
+    } else {
+      picks_are_thicker(tallies, allowed, catalog, steps, slots, at + 1, thin)
+    }
+  }
+}
+
+// Each pick is too thin for the gaps past its cover, which are the ones that later picks fit.
+proof fn picks_ascend(
+  tallies: [Tally],
+  allowed: Allowed,
+  catalog: [Thickness],
+  steps: [Step],
+  slots: Int,
+  at: Int,
+) {
+  require are_steps(tallies, allowed, catalog, steps), 0 <= at <= steps.size, slots >= 0
+  decreases steps.size - at
+  claim shims_ascend(picks(steps, slots, at))
+
+  if at < steps.size {
+    prove is_step(tallies, allowed, catalog, at, steps[at])
+    if slots > 0 and should_cover(steps, slots, at) and steps[at].cover is some(cover) {
+      picks_ascend(tallies, allowed, catalog, steps, slots - 1, cover.next)
+      picks_are_thicker(tallies, allowed, catalog, steps, slots - 1, cover.next, cover.shim)
+    } else {
+      picks_ascend(tallies, allowed, catalog, steps, slots, at + 1)
+    }
+  }
+}
+
 // If one more shim doesn't help, no set of any size fixes a gap that the picks lose. Otherwise, its
 // shim for that gap would help.
 proof fn nothing_left_to_rescue(
