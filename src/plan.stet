@@ -16,6 +16,9 @@ pub fn plan_for(given: Design) -> Plan {
 
   claim stack.gaps_ascend(result.tallies)
 
+  // No gap is listed that the parts can't give.
+  claim every tally in result.tallies { stack.ways(given.parts, tally.gap) > 0 }
+
   // Fixed and unfixable assemblies add up to all combinations.
   claim result.credited.fixed().value() + result.credited.unfixable.value()
     == stack.combinations(given.parts)

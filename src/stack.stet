@@ -52,9 +52,10 @@ pub spec fn gaps_ascend(tallies: [Tally]) -> Bool {
   }
 }
 
-// Lists every gap that the parts can give, narrowest first.
+// Lists every gap that the parts can give, and no other, narrowest first.
 pub fn count_gaps(parts: [Part]) -> List<Tally> {
   claim every tally in result { tally.count.value() == ways(parts, tally.gap) }
+  claim every tally in result { tally.count.value() > 0 }
   claim every gap: Gap {
     ways(parts, gap) == 0 or any tally in result { tally.gap == gap }
   }
@@ -70,6 +71,7 @@ pub fn count_gaps(parts: [Part]) -> List<Tally> {
     }
 
     invariant sum_of(counts) == combinations(parts[..at])
+    invariant has_no_zeros(counts)
 
     prove every gap: Exactly {
       ways(parts[..at + 1], gap.microns) == count_with(counts, part, gap.microns)
@@ -99,11 +101,13 @@ fn sorted_tallies(counts: Map<Gap, Nat>) -> List<Tally> {
 
 // Returns the count for each gap once one more part is on the stack.
 fn with_part(counts: Map<Gap, Nat>, part: Part) -> Map<Gap, Nat> {
+  proved require has_no_zeros(counts)
   claim every gap: Exactly {
     count_at(result, gap.microns) == count_with(counts, part, gap.microns)
   }
 
   claim sum_of(result) == sum_of(counts) * part.measurements.sum(each => each.pieces)
+  claim has_no_zeros(result)
 
   var next = Map<Gap, Nat>()
   for at, measurement in part.measurements {
@@ -114,6 +118,7 @@ fn with_part(counts: Map<Gap, Nat>, part: Part) -> Map<Gap, Nat> {
     }
 
     invariant sum_of(next) == sum_of(counts) * part.measurements[..at].sum(each => each.pieces)
+    invariant has_no_zeros(next)
 
     shift = match part.direction {
       :add => measurement.size
@@ -128,12 +133,14 @@ fn with_part(counts: Map<Gap, Nat>, part: Part) -> Map<Gap, Nat> {
 
 // Multiplies each of `counts` by `factor`, and adds it to `sums` at a gap that's `shift` wider.
 fn add_shifted(edit sums: Map<Gap, Nat>, counts: Map<Gap, Nat>, shift: Int, factor: Nat) {
+  proved require has_no_zeros(sums) and has_no_zeros(counts) and factor.value() > 0
   claim every gap: Exactly {
     count_at(sums, gap.microns)
       == count_at(old sums, gap.microns) + factor.value() * count_at(counts, gap.microns - shift)
   }
 
   claim sum_of(sums) == sum_of(old sums) + factor.value() * sum_of(counts)
+  claim has_no_zeros(sums)
 
   spec var done = 0
   for gap, count in counts {
@@ -146,6 +153,7 @@ fn add_shifted(edit sums: Map<Gap, Nat>, counts: Map<Gap, Nat>, shift: Int, fact
     }
 
     invariant sum_of(sums) == sum_of(old sums) + factor.value() * done
+    invariant has_no_zeros(sums)
 
     spec done += count.value()
     add_at(edit sums, gap + shift, count.mul(factor))
@@ -153,12 +161,14 @@ fn add_shifted(edit sums: Map<Gap, Nat>, counts: Map<Gap, Nat>, shift: Int, fact
 }
 
 fn add_at(edit sums: Map<Gap, Nat>, gap: Gap, amount: Nat) {
+  proved require has_no_zeros(sums) and amount.value() > 0
   claim every each: Exactly {
     count_at(sums, each.microns)
       == count_at(old sums, each.microns) + if each.microns == gap { amount.value() } else { 0 }
   }
 
   claim sum_of(sums) == sum_of(old sums) + amount.value()
+  claim has_no_zeros(sums)
 
   edit sum = sums.get_or_insert(gap, Nat.zero())
   sum = sum.add(amount)

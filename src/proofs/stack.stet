@@ -12,6 +12,10 @@ spec fn count_at(counts: Map<Gap, Nat>, gap: Int) -> Int {
 
 spec fn sum_of(counts: Map<Gap, Nat>) -> Int { counts.values().sum(count => count.value()) }
 
+spec fn has_no_zeros(counts: Map<Gap, Nat>) -> Bool {
+  every _, count in counts { count.value() > 0 }
+}
+
 // The count for a gap once one more part is on the stack.
 spec fn count_with(counts: Map<Gap, Nat>, part: Part, gap: Int) -> Int {
   part.measurements.sum(each => {
