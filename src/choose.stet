@@ -26,13 +26,6 @@ pub spec fn is_from(catalog: [Thickness], shims: [Thickness]) -> Bool {
   every shim in shims { catalog.has(shim) }
 }
 
-// Each shim is thicker than all those before it.
-pub spec fn shims_ascend(shims: [Thickness]) -> Bool {
-  every later in 0..shims.size {
-    every earlier in 0..later { shims[earlier] < shims[later] }
-  }
-}
-
 // Returns the set of at most `limit` shims that rescues the most, thinnest first. Of the sets that
 // tie, it returns the smallest, and then the one with the thickest shims.
 pub fn best_shims(
@@ -44,7 +37,7 @@ pub fn best_shims(
   require limit >= 0
   proved require stack.gaps_ascend(tallies)
   claim result.size <= limit and is_from(catalog, result)
-  claim shims_ascend(result)
+  claim fit.shims_ascend(result)
   claim every other: List<Thickness> {
     if is_from(catalog, other) and other.size <= limit {
       lost(tallies, allowed, result) <= lost(tallies, allowed, other)

@@ -3,6 +3,8 @@ import big { Nat }
 import ./fit { Allowed, Outcome, Preference, Thickness, outcome }
 import ./stack { Tally }
 
+part proofs/demand
+
 // How many combinations have each outcome.
 pub data Demand { needs_no_shim: Nat, by_shim: Map<Thickness, Nat>, unfixable: Nat }
 
@@ -16,6 +18,11 @@ pub spec fn lost(tallies: [Tally], allowed: Allowed, shims: [Thickness]) -> Int 
 }
 
 pub spec fn Demand.shimmed(self) -> Int { @by_shim.values().sum(count => count.value()) }
+
+// How many combinations get one of these shims. A shim that's listed twice counts twice.
+pub spec fn Demand.served_by(self, shims: [Thickness]) -> Int {
+  shims.sum(shim => @count(:shim(shim)).value())
+}
 
 pub fn Demand.count(self, wanted: Outcome) -> Nat {
   match wanted {
@@ -61,8 +68,10 @@ pub fn credit(
   shims: [Thickness],
   preference: Preference,
 ) -> Demand {
+  proved require fit.shims_ascend(shims)
   claim result.needs_no_shim.value() + result.shimmed() + result.unfixable.value()
     == stack.total(tallies)
+  claim result.served_by(shims) == result.shimmed()
   claim result.unfixable.value() == lost(tallies, allowed, shims)
   claim every each: Outcome {
     result.count(each).value() == tallies.sum(tally => {
@@ -75,8 +84,12 @@ pub fn credit(
     invariant demand.needs_no_shim.value() + demand.shimmed() + demand.unfixable.value()
       == stack.total(tallies[..at])
     invariant demand.count(:unfixable).value() == lost(tallies[..at], allowed, shims)
+    invariant demand.served_by(shims) == demand.shimmed()
 
-    demand.add(outcome(tally.gap, allowed, shims, preference), tally.count)
+    credited = outcome(tally.gap, allowed, shims, preference)
+    spec before = demand
+    demand.add(credited, tally.count)
+    proof one_row_grows(before, demand, shims, credited, tally.count.value())
   }
 
   demand

@@ -76,3 +76,10 @@ pub fn outcome(gap: Gap, allowed: Allowed, shims: [Thickness], preference: Prefe
     fitting.min_by(shim => (rank(preference, allowed, gap, shim), shim)) else return :unfixable
   :shim(chosen)
 }
+
+// Each shim is thicker than all those before it.
+pub spec fn shims_ascend(shims: [Thickness]) -> Bool {
+  every later in 0..shims.size {
+    every earlier in 0..later { shims[earlier] < shims[later] }
+  }
+}

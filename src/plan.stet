@@ -5,6 +5,8 @@ import ./design { Design }
 import ./fit { Thickness }
 import ./stack { Tally }
 
+part proofs/plan
+
 pub data Plan { tallies: List<Tally>, shims: List<Thickness>, credited: Demand }
 
 pub fn plan_for(given: Design) -> Plan {
@@ -41,7 +43,7 @@ pub fn plan_for(given: Design) -> Plan {
   }
 
   // The shims are listed thinnest first, and none of them twice.
-  claim choose.shims_ascend(result.shims)
+  claim fit.shims_ascend(result.shims)
 
   // Each outcome is credited with just the assemblies that the design's preference gives it.
   claim every each: fit.Outcome {
@@ -54,8 +56,20 @@ pub fn plan_for(given: Design) -> Plan {
     })
   }
 
+  // A shop that orders just the listed shims has one for every assembly that's counted on to get
+  // one, and orders no thickness that it will never use.
+  claim result.credited.needs_no_shim.value() + result.credited.served_by(result.shims)
+    == result.credited.fixed().value()
+  claim every shim in result.shims { result.credited.count(:shim(shim)).value() > 0 }
+
   tallies = stack.count_gaps(given.parts)
   shims = choose.best_shims(tallies, given.allowed, given.catalog, given.stock)
   credited = demand.credit(tallies, given.allowed, shims, given.preference)
+  prove every at in 0..shims.size { credited.count(:shim(shims[at])).value() > 0 } by {
+    prove demand.lost(tallies, given.allowed, shims)
+      < demand.lost(tallies, given.allowed, shims.without(at))
+    dropping_a_shim(tallies, given.allowed, shims, given.preference, at)
+  }
+
   Plan { tallies, shims, credited }
 }

@@ -220,7 +220,7 @@ proof fn picks_ascend(
 ) {
   require are_steps(tallies, allowed, catalog, steps), 0 <= at <= steps.size, slots >= 0
   decreases steps.size - at
-  claim shims_ascend(picks(steps, slots, at))
+  claim fit.shims_ascend(picks(steps, slots, at))
 
   if at < steps.size {
     prove is_step(tallies, allowed, catalog, at, steps[at])
