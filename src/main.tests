@@ -61,6 +61,43 @@ test "--batch scales the expected demand" with scenarios {
   })
 }
 
+test "a rare demand isn't shown as none, nor a common one as the whole batch" with scenarios {
+  input = "gap 0 0\ncatalog 10 20\nstock 2\nprefer thinnest\nadd Ring\n10 999999\n20 1"
+  with_tool(() => {
+    expect run_command("-", input: input).stdout.ends_with("""
+      Outcome         Combinations       Odds  Expected per 1,000
+      shim 10              999,999   99.9999%             >999.99
+      shim 20                    1    0.0001%               <0.01
+      no shim needed             0    0.0000%                0.00
+      all fixed          1,000,000  100.0000%            1,000.00
+      unfixable                  0    0.0000%                0.00
+      total              1,000,000  100.0000%            1,000.00
+
+      """)
+  })
+}
+
+test "odds and demand are right when the counts pass 128 bits" with scenarios {
+  // These change no gap, and multiply each count by 10^54.
+  spacers = "\nadd Spacer\n0 1000000000000000000".repeat(3)
+  zeros = ",000".repeat(18)
+  with_tool(() => {
+    lines = unpadded_lines(run_command("-", input: by_hand + spacers).stdout)
+    expect lines.filter(line => line.contains("%")) == [
+      "10 2{zeros} 16.6667% no shim needed",
+      "20 6{zeros} 50.0000% shim 10",
+      "30 1{zeros} 8.3333% unfixable",
+      "40 3{zeros} 25.0000% shim 30",
+      "shim 10 6{zeros} 50.0000% 500.00",
+      "shim 30 3{zeros} 25.0000% 250.00",
+      "no shim needed 2{zeros} 16.6667% 166.67",
+      "all fixed 11{zeros} 91.6667% 916.67",
+      "unfixable 1{zeros} 8.3333% 83.33",
+      "total 12{zeros} 100.0000% 1,000.00",
+    ]
+  })
+}
+
 test "--summary leaves out the gaps" with scenarios {
   with_tool(() => {
     expect run_command("in --summary") == CommandResult { stdout: summary_by_hand }
@@ -96,15 +133,16 @@ test "a reader that goes away ends the tool with 141" with scenarios {
   })
 }
 
-test "every printed count matches the model" (
+test "every printed word and figure matches the model" (
   parts: model.SmallStack,
   shop: model.Shop,
   preference: fit.Preference,
+  batch: report.Batch,
 ) with scenarios {
   with_tool(() => {
-    printed = run_command("-", input: design_text(parts, shop, preference.name))
+    printed = run_command("- --batch {batch}", input: design_text(parts, shop, preference.name))
     expect printed.exit_code == 0
-    expect counted_rows(printed.stdout) == model_rows(parts, shop, preference.name)
+    expect unpadded_lines(printed.stdout) == model_lines(parts, shop, preference.name, batch)
   })
 }
 
@@ -119,30 +157,56 @@ fn design_text(parts: [model.SmallPart], shop: model.Shop, preference: Str) -> T
   text
 }
 
-// The rows of both tables, without their padding or their rounded figures.
-fn counted_rows(output: Str) -> List<Text> {
-  rows = output.lines().filter(line => line.contains("%"))
-  rows.map(row => row.words().filter(word => not word.contains(".")).join(" ").replace(",", ""))
+fn unpadded_lines(output: Str) -> List<Text> {
+  output.lines().map(line => line.words().list().join(" "))
 }
 
-fn model_rows(parts: [model.SmallPart], shop: model.Shop, preference: Str) -> List<Text> {
+fn model_lines(
+  parts: [model.SmallPart],
+  shop: model.Shop,
+  preference: Str,
+  batch: Int,
+) -> List<Text> {
   gaps = model.assemblies(parts)
   stocked = shop.best_set(gaps)
-  var rows = List<Text>(), credited = Map<Text, Int>()
+  var lines: List<Text> = ["Gap Combinations Odds Outcome"], counts = Map<Text, Int>()
   for (gap, count) in model.histogram(gaps) {
     outcome = match shop.shim_for(gap, stocked, preference) {
       some(shim) => "shim {shim}"
       none => if shop.accepts(gap) { "no shim needed" } else { "unfixable" }
     }
 
-    rows.push("{gap} {count} {outcome}")
-    credited.get_or_insert(outcome, 0) += count
+    lines.push("{gap} {count_and_odds(count, gaps.size)} {outcome}")
+    counts.get_or_insert(outcome, 0) += count
+    if outcome != "unfixable" { counts.get_or_insert("all fixed", 0) += count }
   }
 
-  for outcome in stocked.map(shim => "shim {shim}") + ["no shim needed"] {
-    rows.push("{outcome} {credited.get(outcome) else 0}")
+  counts["total"] = gaps.size
+  listed = if stocked.is_empty() { "none" } else { stocked.map(shim => "{shim}").join(" ") }
+  lines += [
+    "",
+    "Allowed gap: {shop.low} to {shop.low + shop.width} microns",
+    "Shims to stock (at most {shop.stock}): {listed}",
+    instruction(preference),
+    "",
+    "Outcome Combinations Odds Expected per {model.grouped(batch)}",
+  ]
+  other_rows: List<Text> = ["no shim needed", "all fixed", "unfixable", "total"]
+  for row in stocked.map(shim => "shim {shim}") + other_rows {
+    count = counts.get(row) else 0
+    expected = model.figure(count, gaps.size, batch, 2)
+    lines.push("{row} {count_and_odds(count, gaps.size)} {expected}")
   }
 
-  unfixable = credited.get("unfixable") else 0
-  rows + ["all fixed {gaps.size - unfixable}", "unfixable {unfixable}", "total {gaps.size}"]
+  lines
+}
+
+fn count_and_odds(count: Int, total: Int) -> Text {
+  "{model.grouped(count)} {model.figure(count, total, 100, 4)}%"
+}
+
+table instruction(preference: Str) -> Text {
+  "thinnest" => "If several shims fit, use the thinnest."
+  "thickest" => "If several shims fit, use the thickest."
+  else       => "If several shims fit, use the one that best centers the gap."
 }

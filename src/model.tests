@@ -64,3 +64,26 @@ pub fn Shop.shim_for(self, gap: Int, stocked: [Int], preference: Str) -> Int? {
     else => fitting.sorted_by(shim => (F64(gap - shim) - middle).abs()).first()
   }
 }
+
+// Writes a number with commas between its thousands.
+pub fn grouped(number: i128) -> Text {
+  if number < 1000 { return "{number}" }
+  "{grouped(number / 1000)},{Int(number % 1000).zero_pad(3)}"
+}
+
+// Writes `count / total` of `whole` to this many places, by the rule in NOTES.md.
+pub fn figure(count: Int, total: Int, whole: Int, places: Size) -> Text {
+  scale = 10.pow(places)
+  scaled = i128(count) * whole * scale
+  var units = scaled / total, sign = ""
+  if 2 * (scaled % total) >= total { units += 1 }
+  if units == 0 and count > 0 {
+    sign = "<"
+    units += 1
+  } else if units == i128(whole) * scale and count < total {
+    sign = ">"
+    units -= 1
+  }
+
+  "{sign}{grouped(units / scale)}.{Int(units % scale).zero_pad(places)}"
+}
