@@ -4,6 +4,7 @@ import unicode
 import ./design { Design }
 import ./fit { Outcome, Preference }
 import ./plan { Plan }
+import ./rounding
 
 // A number of assemblies to be built.
 pub type Batch = Int where it >= 1
@@ -11,17 +12,12 @@ pub type Batch = Int where it >= 1
 // Returns `count / total` of `whole`, rounded half up. Only an exact result is shown as 0 or as the
 // whole, so that a rare assembly never looks impossible.
 fn portion(count: Nat, total: Nat, whole: Int, places: Size) -> Text {
-  one = Nat.from_u64(1)
   all_units = Nat.from_u64(u64(whole)).mul(Nat.from_u64(10).pow(places))
-  rounded = count.mul(all_units).to_integer().div_rounded(total.to_integer(), :half_up)
-    else panic("every part has a piece, so there's at least one combination")
-  units = rounded.magnitude
-  if units.is_zero() and not count.is_zero() { return "<{decimal(one, places)}" }
-  if units == all_units and count != total {
-    return ">{decimal(rounded.sub_int(1).magnitude, places)}"
+  match rounding.share(count, total, all_units) {
+    :nearest(units) => decimal(units, places)
+    :less_than(units) => "<{decimal(units, places)}"
+    :more_than(units) => ">{decimal(units, places)}"
   }
-
-  decimal(units, places)
 }
 
 fn decimal(units: Nat, places: Size) -> Text {
