@@ -52,6 +52,47 @@ test "prints the gaps and the demand, from a file or standard input" with scenar
   })
 }
 
+const readme: Str = embed "../README.md"
+const turbine: Str = embed "../examples/turbine.txt"
+
+// The indented sample that follows this line of README.md.
+fn readme_sample(heading: Str) -> Text {
+  lines = readme.lines()
+  start = lines.find(heading) else panic("README.md has lost this line")
+  below = lines[start + 1..]
+  end = below.find_where(line => not line.is_empty() and not line.starts_with("    "))
+    else below.size
+  below[..end].map(line => line.trim_prefix("    ")).join("\n").trim_chars("\n") + "\n"
+}
+
+test "the example in README.md prints what it says" with scenarios {
+  expect readme_sample("## The design file") == turbine
+  (_, some(arguments)) = readme_sample("## Running it").cut_text("\nout/shims ")
+    else panic("README.md no longer runs the command")
+  scenarios.run(main, autostart: false, files: [("examples/turbine.txt", turbine)], () => {
+    expect run_command(arguments.trim()) == CommandResult { stdout: readme_sample("That prints:") }
+  })
+}
+
+test "the stated preference is the one that's printed and credited" with scenarios {
+  // Only shim 10 fits a gap of 11, and only shim 14 one of 24. Both fit 14 and 20.
+  ring = "gap 0 10\ncatalog 10 14\nstock 2\nadd Ring\n11 1\n14 2\n20 3\n24 4\n"
+  with_tool(() => {
+    for (preference, sentence, thin, thick) in [
+      ("thinnest", "If several shims fit, use the thinnest.", 6, 4),
+      ("thickest", "If several shims fit, use the thickest.", 1, 9),
+      ("centered", "If several shims fit, use the one that best centers the gap.", 3, 7),
+    ] {
+      lines = unpadded_lines(run_command("- --summary", input: "{ring}prefer {preference}").stdout)
+      expect lines[2] == sentence
+      expect lines.filter(line => line.starts_with("shim ")) == [
+        "shim 10 {thin} {thin}0.0000% {thin}00.00",
+        "shim 14 {thick} {thick}0.0000% {thick}00.00",
+      ]
+    }
+  })
+}
+
 test "--batch scales the expected demand" with scenarios {
   with_tool(() => {
     printed = run_command("in --batch 50").stdout
