@@ -47,3 +47,14 @@ test "matches trying every set" (nearby: List<NearbyGap>, shop: model.Shop) {
   chosen = best(model.histogram(gaps), shop.low, shop.low + shop.width, catalog, shop.stock)
   expect chosen == shop.best_set(gaps)
 }
+
+// Each gap has the same count, so that many sets tie.
+test "ties are settled as by trying every set, for each choice among eight gaps" {
+  shop = model.Shop { low: 0, width: each(0..=2), catalog: [3, 4, 5, 7, 8, 10], stock: each(1..=4) }
+  catalog = shop.catalog.map(shim => Int(shim))
+  var choices: List<List<Int>> = [[]]
+  for gap in 3..=10 { choices.append(choices.map(gaps => gaps + [gap])) }
+  for gaps in choices {
+    expect best(model.histogram(gaps), 0, shop.width, catalog, shop.stock) == shop.best_set(gaps)
+  }
+}

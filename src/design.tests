@@ -1,3 +1,5 @@
+import sim
+
 const valid = "gap -5 10\ncatalog 30 20\nstock 2\nprefer centered\nadd Front housing\n100 3\n"
 
 test "reads every kind of line" {
@@ -25,6 +27,34 @@ test "comments, blank lines, tabs, CR LF and a byte-order mark change nothing" {
   expect parse(valid.replace("\n", each(" # note\n", "\n\n", "\r\n"))) == parse(valid)
   expect parse(valid.replace(" ", "\t")) == parse(valid)
   expect parse("\u{feff}{valid}") == parse(valid)
+}
+
+type Measurements = List<Measurement> where 1 <= it.size <= 4
+type Parts = List<(Direction, Measurements)> where 1 <= it.size <= 4
+type Catalog = List<Thickness> where 1 <= it.size <= 6
+
+test "a design reads back as it was written, wherever its settings are" (
+  measured: Parts,
+  allowed: Allowed,
+  catalog: Catalog,
+  stock: Stock,
+  preference: Preference,
+) {
+  parts =
+    measured.map(((direction, measurements)) => Part { name: "Ring 2", direction, measurements })
+  var blocks = parts.map(part => {
+    sizes = part.measurements.map(each => "{each.size} {each.pieces}")
+    "{part.direction.name} {part.name}\n{sizes.join("\n")}"
+  })
+
+  settings: List<Text> = [
+    "gap {allowed.low} {allowed.high}",
+    "catalog {catalog.map(shim => "{shim}").join(" ")}",
+    "stock {stock}",
+    "prefer {preference.name}",
+  ]
+  for setting in settings { blocks.insert(Sim.below(blocks.size + 1), setting) }
+  expect parse(blocks.join("\n")) == Design { parts, allowed, catalog, stock, preference }
 }
 
 test "a bad line is refused, with its number" {
@@ -61,6 +91,12 @@ test "a size outside a part is refused" {
   expect refusal("100 3") == Invalid { line: 1, problem: :stray_measurement }
   expect refusal(valid + "catalog 40 50\n  60 70")
     == Invalid { line: 8, problem: :stray_measurement }
+}
+
+test "any setting ends the part above it" {
+  setting = each("gap 1 2", "catalog 5", "stock 1", "prefer thinnest")
+  expect refusal("add Ring\n1 1\n{setting}\n2 1")
+    == Invalid { line: 4, problem: :stray_measurement }
 }
 
 test "nothing may be left out" {
