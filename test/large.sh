@@ -6,6 +6,9 @@ set -eu
 # Prints the combinations on the row of the file `out` that starts with this label.
 count_of() { sed -n "s/^$1  *\([0-9,]*\) .*/\1/p" out | tr -d ,; }
 
+# Prints the rest of that row, from its odds on.
+figures_of() { sed -n "s/^$1  *[0-9,][0-9,]*  *//p" out | tr -s ' '; }
+
 expect_equal() {
   [ "$1" = "$2" ] || { echo "expected $2, but got $1"; exit 1; }
 }
@@ -26,6 +29,11 @@ expect_equal "$(grep -c '^ *[0-9]' out)" 5941
 # The gaps form a bell around 4,500, so the best shims cover the middle 550 with no overlap.
 expect_equal "$(sed -n 's/^Shims to stock.*: //p' out)" "$(seq 4126 11 4665 | paste -sd ' ' -)"
 
+# These were worked out apart from the program, in exact fractions.
+expect_equal "$(figures_of 1530)" '<0.0001% unfixable'
+expect_equal "$(figures_of 'all fixed')" '78.0689% 780.69'
+expect_equal "$(figures_of unfixable)" '21.9311% 219.31'
+
 max=9223372036854775807
 cat > extreme <<END
 gap -9223372036854775808 $max
@@ -39,3 +47,4 @@ $max $max
 END
 "$PROGRAM" extreme --batch $max > out
 expect_equal "$(count_of "shim $max")" 85070591730234615847396907784232501249
+expect_equal "$(figures_of "shim $max")" '100.0000% 9,223,372,036,854,775,807.00'
