@@ -180,6 +180,26 @@ test "every printed word and figure matches the model" (
   preference: fit.Preference,
   batch: report.Batch,
 ) with scenarios {
+  compare_with_model(parts, shop, preference, batch)
+}
+
+// A generated design seldom has a gap that two stocked shims fit, so the preference seldom shows.
+test "both tables match the model where shims overlap" with scenarios {
+  // These give every gap from 0 to 15.
+  parts = [
+    model.SmallPart { adds: true, sizes: [(0, 1), (4, 2), (8, 3), (12, 1)] },
+    model.SmallPart { adds: true, sizes: [(0, 2), (1, 1), (2, 3), (3, 1)] },
+  ]
+  shop = model.Shop { low: -1, width: each(3..=5), catalog: [4, 7, 10, 13], stock: each(3, 4) }
+  compare_with_model(parts, shop, each(fit.Preference.all), 1000)
+}
+
+fn compare_with_model(
+  parts: [model.SmallPart],
+  shop: model.Shop,
+  preference: fit.Preference,
+  batch: Int,
+) {
   with_tool(() => {
     printed = run_command("- --batch {batch}", input: design_text(parts, shop, preference.name))
     expect printed.exit_code == 0
