@@ -66,6 +66,7 @@ pub fn plan_for(given: Design) -> Plan {
   shims = choose.best_shims(tallies, given.allowed, given.catalog, given.stock)
   credited = demand.credit(tallies, given.allowed, shims, given.preference)
   prove every at in 0..shims.size { credited.count(:shim(shims[at])).value() > 0 } by {
+    // The set does worse without this shim, and only the assemblies credited to it can be why.
     prove demand.lost(tallies, given.allowed, shims)
       < demand.lost(tallies, given.allowed, shims.without(at))
     dropping_a_shim(tallies, given.allowed, shims, given.preference, at)

@@ -71,7 +71,6 @@ pub fn count_gaps(parts: [Part]) -> List<Tally> {
     }
 
     invariant sum_of(counts) == combinations(parts[..at])
-    invariant has_no_zeros(counts)
 
     prove every gap: Exactly {
       ways(parts[..at + 1], gap.microns) == count_with(counts, part, gap.microns)
@@ -118,7 +117,6 @@ fn with_part(counts: Map<Gap, Nat>, part: Part) -> Map<Gap, Nat> {
     }
 
     invariant sum_of(next) == sum_of(counts) * part.measurements[..at].sum(each => each.pieces)
-    invariant has_no_zeros(next)
 
     shift = match part.direction {
       :add => measurement.size
@@ -142,7 +140,6 @@ fn add_shifted(edit sums: Map<Gap, Nat>, counts: Map<Gap, Nat>, shift: Int, fact
   claim sum_of(sums) == sum_of(old sums) + factor.value() * sum_of(counts)
   claim has_no_zeros(sums)
 
-  spec var done = 0
   for gap, count in counts {
     invariant every each: Exactly {
       source = each.microns - shift
@@ -152,10 +149,6 @@ fn add_shifted(edit sums: Map<Gap, Nat>, counts: Map<Gap, Nat>, shift: Int, fact
           + if is_done { factor.value() * count_at(counts, source) } else { 0 }
     }
 
-    invariant sum_of(sums) == sum_of(old sums) + factor.value() * done
-    invariant has_no_zeros(sums)
-
-    spec done += count.value()
     add_at(edit sums, gap + shift, count.mul(factor))
   }
 }

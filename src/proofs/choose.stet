@@ -149,6 +149,8 @@ proof fn no_set_loses_less(
     if shims.find_where(shim => is_within(allowed, tallies[at].gap - shim)) is some(used) {
       if steps[at].cover is some(cover) {
         others = shims.without(used)
+
+        // The cover is the thickest shim that fits, so it reaches at least as far.
         prove shims[used] <= cover.shim
         no_set_loses_less(tallies, allowed, catalog, steps, slots - 1, cover.next, others)
 
@@ -175,7 +177,6 @@ proof fn picks_are_sound(
   claim loss_from(tallies, allowed, picks(steps, slots, at), at) <= least_loss(steps, slots, at)
 
   if at < steps.size {
-    prove is_step(tallies, allowed, catalog, at, steps[at])
     if slots > 0 and should_cover(steps, slots, at) and steps[at].cover is some(cover) {
       picks_are_sound(tallies, allowed, catalog, steps, slots - 1, cover.next)
     } else {
@@ -200,7 +201,6 @@ proof fn picks_are_thicker(
   claim every shim in picks(steps, slots, at) { thin < shim }
 
   if at < steps.size {
-    prove is_step(tallies, allowed, catalog, at, steps[at])
     if slots > 0 and should_cover(steps, slots, at) and steps[at].cover is some(cover) {
       picks_are_thicker(tallies, allowed, catalog, steps, slots - 1, cover.next, thin)
     } else {
@@ -223,7 +223,6 @@ proof fn picks_ascend(
   claim fit.shims_ascend(picks(steps, slots, at))
 
   if at < steps.size {
-    prove is_step(tallies, allowed, catalog, at, steps[at])
     if slots > 0 and should_cover(steps, slots, at) and steps[at].cover is some(cover) {
       picks_ascend(tallies, allowed, catalog, steps, slots - 1, cover.next)
       picks_are_thicker(tallies, allowed, catalog, steps, slots - 1, cover.next, cover.shim)

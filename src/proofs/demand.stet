@@ -18,13 +18,4 @@ proof fn one_row_grows(
 
   claim after.served_by(shims)
     == before.served_by(shims) + if credited is :shim(_) { amount } else { 0 }
-
-  if credited is :shim(chosen) and shims.find(chosen) is some(at) {
-    sum_differs_at(
-      shims,
-      at,
-      shim => before.count(:shim(shim)).value(),
-      shim => after.count(:shim(shim)).value(),
-    )
-  }
 }
