@@ -60,14 +60,25 @@ Add `--batch 250` for the demand in 250 assemblies, `--stock 1` to try another l
 Lengths are whole microns, and `#` starts a comment. The final gap is the parts that add, less those that subtract, less at most one shim. The odds assume that each part is picked at random from its measured pieces. Combinations are exact, while odds and expected demand are rounded.
 
 ## What's proved
-For every design, if the command gives an answer (see src/plan.stet, src/choose.stet and src/fit.stet):
-- Each gap's count is the exact number of combinations that give it, and no gap is left out or listed twice.
+These hold of the plan that's worked out for any design, if the command gives an answer. They begin once the design has been read, and stop before the plan is turned into text. See src/plan.stet and src/fit.stet.
+- Each gap's count is the exact number of combinations that give it. Every gap that the parts can give is listed once, narrowest first, and no other is.
 - Fixed and unfixable assemblies add up to all combinations.
-- The chosen shims come from the catalog and keep to the stock limit. No other such set rescues more, and no smaller set rescues as many.
-- Each assembly is credited to one outcome. If it's good as it is, it gets no shim. Otherwise it gets the preferred one of the stocked shims that bring it within the allowed gap, and is unfixable only if none does.
+- The chosen shims come from the catalog and keep to the stock limit. No other such set rescues more, and no smaller one rescues as many.
+- Each chosen shim is listed once, thinnest first, and at least one assembly gets it.
+- Each assembly is credited to one outcome. If it's good as it is, it gets no shim. Otherwise it gets the preferred one of the stocked shims that bring it within the allowed gap, and is unfixable only if none does. Deciding that always ends, and never crashes.
+- The assemblies that get the listed shims, and those that need none, add up to all that are fixed.
+
+Rounding is proved by itself, for counts of any size (src/rounding.stet):
+- A share is rounded half up. It comes out as 0 or as the whole only if it's exactly that, and one that would merely round to either is given as a bound. Which numbers are passed in, the number of decimal places, and writing the digits and the sign are only tested.
 
 ## What's only tested
-- Reading the design and the options, rounding, and printing. The printed counts are compared with a model that builds every assembly and tries every set of shims.
+- Reading the design and the options. Generated designs have to read back as they were written.
+- Printing, including which outcome is shown beside each gap. On small designs, every word and figure is compared with a model that builds every assembly and tries every set of shims. Fixed cases cover the layout, counts past 128 bits, and the example above.
 - Which of several equally good sets of the same size is chosen.
-- That a run ends without a crash. Indexes and overflow are checked at run time.
-- Speed. 60 parts of 100 sizes each, with a catalog of 10,000 shims, take about a second and 15 MB. Time and memory grow with the number of different gaps.
+- That a run ends without a crash.
+
+## What's checked at run time
+Indexes, overflow, and that there's at least one combination to divide by. If one of these checks fails, the command stops.
+
+## Speed
+60 parts of 100 sizes each, with a catalog of 10,000 shims, take about a second and 15 MB. A test runs that design, but its time and memory were measured by hand. Both grow with the number of different gaps.
