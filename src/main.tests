@@ -52,6 +52,16 @@ test "prints the gaps and the demand, from a file or standard input" with scenar
   })
 }
 
+test "sizes pasted in with carriage returns all count" with scenarios {
+  settings = "gap 0 5\ncatalog 10 20\nstock 1\nprefer thinnest\n"
+  pasted = "add Ring\n12 3 # first lot\r22 9\r"
+  with_tool(() => {
+    lines = unpadded_lines(run_command("-", input: settings + pasted).stdout)
+    expect lines.has("Shims to stock (at most 1): 20")
+    expect lines.has("total 12 100.0000% 1,000.00")
+  })
+}
+
 const readme: Str = embed "../README.md"
 const turbine: Str = embed "../examples/turbine.txt"
 
