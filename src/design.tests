@@ -33,7 +33,29 @@ type Measurements = List<Measurement> where 1 <= it.size <= 4
 type Parts = List<(Direction, Measurements)> where 1 <= it.size <= 4
 type Catalog = List<Thickness> where 1 <= it.size <= 6
 
-test "a design reads back as it was written, wherever its settings are" (
+// Everything that Unicode says must end a line, so an editor may show it that way.
+const line_endings: List<Text> = [
+  "\n",
+  "\r\n",
+  "\r",
+  "\u{b}",
+  "\u{c}",
+  "\u{85}",
+  "\u{2028}",
+  "\u{2029}",
+]
+
+// Ends each line in its own way, as if it were pasted from elsewhere, and gives some a comment.
+fn laid_out(lines: [Str]) -> Text {
+  lines
+    .map(line => {
+      comment = if Sim.below(2) == 0 { "" } else { " # Ø 5 µm… Å" }
+      "{line}{comment}{line_endings[Sim.below(line_endings.size)]}"
+    })
+    .join("")
+}
+
+test "a design reads back as it was written, wherever its settings are and however lines end" (
   measured: Parts,
   allowed: Allowed,
   catalog: Catalog,
@@ -54,7 +76,17 @@ test "a design reads back as it was written, wherever its settings are" (
     "prefer {preference.name}",
   ]
   for setting in settings { blocks.insert(Sim.below(blocks.size + 1), setting) }
-  expect parse(blocks.join("\n")) == Design { parts, allowed, catalog, stock, preference }
+  written = blocks.join("\n")
+  expected = Design { parts, allowed, catalog, stock, preference }
+  expect parse(written) == expected
+  expect parse(laid_out(written.lines())) == expected
+}
+
+test "no bad line is overlooked or misnumbered, however lines end" (position: u8) {
+  var lines = valid.lines()
+  at = Int(position) % (lines.size + 1)
+  lines.insert(at, "oops")
+  expect refusal(laid_out(lines)) == Invalid { line: at + 1, problem: :unknown_line }
 }
 
 test "a bad line is refused, with its number" {
