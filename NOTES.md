@@ -19,6 +19,7 @@
 - Of equally good sets, the smallest is chosen. If several remain, it's the one whose thinnest shim is thickest, and so on. The preference plays no part in this, and nor does how near a limit the final gaps fall.
 - Odds and demand are rounded half up, each by itself, so a column may not add up in its last digit. A figure is never rounded to 0 or to the whole: it gets a sign, as in `<0.0001%` or `>99.9999%`.
 - A design needs at least one part and a catalog, and exactly one each of `gap`, `stock` and `prefer`, in any order. A part's sizes have to follow it with no setting in between.
+- A line ends at LF, CR LF or CR, or at any other of Unicode's line endings (VT, FF, NEL, LS and PS), and a file may mix them. Each counts toward the line number in a message. A comment needn't be UTF-8.
 - A size may be listed twice, and its counts add up. A count may be 0, but each part needs at least one piece. A repeated catalog thickness counts once.
 - Parts may share a name. To use a part twice in the stack, list it twice, and each is picked independently.
 - Sizes can't be negative, and a shim is at least 1 micron thick. Each number in a design has to fit in a signed 64-bit integer. The number of combinations has no limit.

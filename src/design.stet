@@ -50,15 +50,26 @@ type Draft {
 type DraftPart { line: Int, part: Part }
 
 pub fn parse(input: [u8]) -> Design {
-  var draft = Draft {}, line = 0
-
   // Spreadsheets may begin a text file with a byte-order mark.
-  for bytes in (input.strip_prefix("\u{feff}") else input).split('\n') {
+  text = with_line_feeds(input.strip_prefix("\u{feff}") else input)
+  var draft = Draft {}, line = 0
+  for bytes in text.split('\n') {
     line += 1
     draft.read_line(line, bytes) catch problem { fail Invalid { line, problem } }
   }
 
   draft.finish()
+}
+
+// Turns each of Unicode's line endings into LF. A comment or a name runs to the end of its line, so
+// it would swallow the next one if an ending were missed.
+fn with_line_feeds(input: [u8]) -> List<u8> {
+  var text = input.replace("\r\n", "\n")
+  for ending in ["\r", "\u{b}", "\u{c}", "\u{85}", "\u{2028}", "\u{2029}"] {
+    text = text.replace(ending, "\n")
+  }
+
+  text
 }
 
 fn Draft.read_line(edit self, line: Int, bytes: [u8]) {

@@ -29,6 +29,12 @@ test "comments, blank lines, tabs, CR LF and a byte-order mark change nothing" {
   expect parse("\u{feff}{valid}") == parse(valid)
 }
 
+test "a comment needn't be UTF-8, and half of a line ending doesn't end it" {
+  // In Windows-1252, these are an ellipsis, a diaeresis and a copyright sign.
+  byte = u8(each(0x85, 0xa8, 0xa9))
+  expect parse(concat([valid, "# ", [byte], "90 1"])) == parse(valid)
+}
+
 type Measurements = List<Measurement> where 1 <= it.size <= 4
 type Parts = List<(Direction, Measurements)> where 1 <= it.size <= 4
 type Catalog = List<Thickness> where 1 <= it.size <= 6
