@@ -22,5 +22,5 @@
 - A line ends at LF, CR LF or CR, or at any other of Unicode's line endings (VT, FF, NEL, LS and PS), and a file may mix them. Each counts toward the line number in a message. A comment needn't be UTF-8.
 - A size may be listed twice, and its counts add up. A count may be 0, but each part needs at least one piece. A repeated catalog thickness counts once.
 - Parts may share a name. To use a part twice in the stack, list it twice, and each is picked independently.
-- Sizes can't be negative, and a shim is at least 1 micron thick. Each number in a design has to fit in a signed 64-bit integer. The number of combinations has no limit.
+- Sizes can't be negative, and a shim is at least 1 micron thick. Each number in a design has to fit in a signed 64-bit integer, and may have a plus sign or leading zeros. The number of combinations has no limit.
 - Unfixable assemblies are a result and not an error, so the exit code is still 0.

@@ -35,6 +35,11 @@ test "a comment needn't be UTF-8, and half of a line ending doesn't end it" {
   expect parse(concat([valid, "# ", [byte], "90 1"])) == parse(valid)
 }
 
+test "a number may have a plus sign or leading zeros" {
+  expect parse(valid.replace("100 3", each("+100 +3", "0100 003"))) == parse(valid)
+  expect parse(valid.replace("-5 10", "-05 +10")) == parse(valid)
+}
+
 type Measurements = List<Measurement> where 1 <= it.size <= 4
 type Parts = List<(Direction, Measurements)> where 1 <= it.size <= 4
 type Catalog = List<Thickness> where 1 <= it.size <= 6
@@ -111,6 +116,7 @@ test "a bad line is refused, with its number" {
     ("prefer thinnest", :repeated_setting),
     ("add", :unnamed_part),
     ("subtract Shaft", :empty_part),
+    ("subtract Shaft\nadd Ring", :empty_part),
     ("subtract Shaft\n90 0\nadd Ring\n1 1", :empty_part),
     ("100", :bad_measurement),
     ("100 1 1", :bad_measurement),
