@@ -27,7 +27,7 @@ That prints:
     unfixable                  0    0.0000%                0.00
     total                200,000  100.0000%            1,000.00
 
-Add `--batch 250` for the demand in 250 assemblies, `--stock 1` to try another limit, or `--summary` to leave out the gaps. The file `-` is standard input. The exit code is 1 for a mistake in the design, 2 for a bad option or an unreadable file, and 3 if output was lost.
+Add `--batch 250` for the demand in 250 assemblies, `--stock 1` to try another limit, or `--summary` to leave out the gaps. The file `-` is standard input. The exit code is 1 for a mistake in the design, 2 for a bad option or an unreadable file, and 3 if the plan couldn't be written out. A closed pipe, as with `| head`, ends it quietly with 141.
 
 ## The design file
     # End float of a turbine shaft, in microns.
@@ -72,7 +72,7 @@ Rounding is proved by itself, for counts of any size (src/rounding.stet):
 - A share is rounded half up. It comes out as 0 or as the whole only if it's exactly that, and one that would merely round to either is given as a bound. Which numbers are passed in, the number of decimal places, and writing the digits and the sign are only tested.
 
 ## What's only tested
-- Reading the design and the options. Generated designs have to read back as they were written.
+- Reading the design and the options. Generated designs have to read back as they were written, with any mix of line endings.
 - Printing, including which outcome is shown beside each gap. On small designs, every word and figure is compared with a model that builds every assembly and tries every set of shims. Fixed cases cover the layout, counts past 128 bits, and the example above.
 - Which of several equally good sets of the same size is chosen.
 - That a run ends without a crash.
@@ -81,4 +81,9 @@ Rounding is proved by itself, for counts of any size (src/rounding.stet):
 Indexes, overflow, and that there's at least one combination to divide by. If one of these checks fails, the command stops.
 
 ## Speed
-60 parts of 100 sizes each, with a catalog of 10,000 shims, take about a second and 15 MB. A test runs that design, but its time and memory were measured by hand. Both grow with the number of different gaps.
+60 parts of 100 sizes each, with a catalog of 10,000 shims, take about a second and 15 MB. A test runs that design, but its time and memory were measured by hand.
+
+These were measured by hand too:
+- Time and memory grow with the number of different gaps, which has no limit. A million gaps take about a second and 300 MB.
+- They also grow with the gaps times the shims that end up stocked. 20,000 of each take about 6 seconds and 400 MB.
+- Time grows with the gaps times the `SIZE COUNT` lines, even those that repeat a size. 20 parts of 10,000 pieces take about 7 seconds with a line for each piece, and 0.05 with a line for each size.
