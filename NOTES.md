@@ -4,6 +4,8 @@
 - **Does an assembly that's already within the allowed gap get a shim?** We assume not. It counts as fixed, on a line of its own, and no shim gets credit for it. A shop that always fits a shim would need another rule.
 - **Whose is "the stated preference"?** We assume the designer's, so each design has to state one: thinnest, thickest or centered.
 - **Can shims be stacked, or widen a gap?** We assume neither. An assembly takes at most one shim, which narrows its gap by the shim's thickness.
+- **Should the preference also choose among equally good sets to stock?** We assume not, and take the thickest shims, which can leave gaps right on the low limit. With `gap 40 60`, `catalog 190 200 210`, `prefer centered` and every gap at 250, the shop stocks 210 and ends at 40, though 200 would end at 50 and rescue as many.
+- **Should the report list the parts that it read, with their numbers of pieces?** We assume not. But then some slips give a believable wrong answer: `add Ring 12 9` is a part named "Ring 12 9", so those 9 pieces aren't counted, and a file that's cut short may still be a valid design. Refusing names that end in two numbers would catch the first, but also refuse `add Bearing 6205 2`.
 
 ## Rules that must always hold
 1. Each gap's count is exactly the number of ways to pick one measured piece of each part and get that gap, however large that number is.
