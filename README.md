@@ -15,6 +15,11 @@ That prints:
     260        33,000  16.5000%  shim 210
     270         2,700   1.3500%  shim 210
 
+    Pieces  Smallest  Largest  Part
+       100     80240    80260  add Bearing housing
+        50     49990    50010  subtract Turbine disk
+        40     30000    30010  subtract Seal runner
+
     Allowed gap: 40 to 60 microns
     Shims to stock (at most 2): 180 210
     If several shims fit, use the one that best centers the gap.
@@ -26,6 +31,8 @@ That prints:
     all fixed            200,000  100.0000%            1,000.00
     unfixable                  0    0.0000%                0.00
     total                200,000  100.0000%            1,000.00
+
+Check the table of parts against what you measured, since a slip such as `add Ring 12 9` is read as a name, and its pieces go uncounted.
 
 Add `--batch 250` for the demand in 250 assemblies, `--stock 1` to try another limit, or `--summary` to leave out the gaps. The file `-` is standard input. The exit code is 1 for a mistake in the design, 2 for a bad option or an unreadable file, and 3 if the plan couldn't be written out. A closed pipe, as with `| head`, ends it quietly with 141.
 

@@ -42,6 +42,7 @@ fn main() -> u8 {
   planned = plan.plan_for(given)
   io.with_stdout(print => {
     if not options.summary { print(report.gap_table(given, planned) + "\n") }
+    print(report.part_table(given, planned) + "\n")
     print(report.summary(given, planned, options.batch))
   }) catch e {
     return report_error(lost_output, "the output is incomplete: {e}")

@@ -26,6 +26,10 @@ const gaps_by_hand = """
   """
 
 const summary_by_hand = """
+  Pieces  Smallest  Largest  Part
+       3       120      140  add Housing
+       4       100      110  subtract Shaft
+
   Allowed gap: 8 to 12 microns
   Shims to stock (at most 2): 10 30
   If several shims fit, use the thinnest.
@@ -94,7 +98,7 @@ test "the stated preference is the one that's printed and credited" with scenari
       ("centered", "If several shims fit, use the one that best centers the gap.", 3, 7),
     ] {
       lines = unpadded_lines(run_command("- --summary", input: "{ring}prefer {preference}").stdout)
-      expect lines[2] == sentence
+      expect lines[5] == sentence
       expect lines.filter(line => line.starts_with("shim ")) == [
         "shim 10 {thin} {thin}0.0000% {thin}00.00",
         "shim 14 {thick} {thick}0.0000% {thick}00.00",
@@ -146,6 +150,63 @@ test "odds and demand are right when the counts pass 128 bits" with scenarios {
       "unfixable 1{zeros} 8.3333% 83.33",
       "total 12{zeros} 100.0000% 1,000.00",
     ]
+  })
+}
+
+// What's printed above "Allowed gap" for these parts.
+fn listed_parts(parts: Str) -> Text {
+  settings = "gap 0 2\ncatalog 10 20\nstock 1\nprefer centered\n"
+  (above, _) = run_command("- --summary", input: settings + parts).stdout.cut_text("\nAllowed gap")
+  above
+}
+
+test "each part has a row that shows what was counted" with scenarios {
+  parts = """
+    add Ring 12 9
+    22 3
+    add   Seal   runner  # front
+    5 0
+    100 900
+    101 0
+    100 600
+    subtract Seal runner
+    100 2
+    98 1
+    120 0
+    """
+  with_tool(() => {
+    expect listed_parts(parts) == """
+      Pieces  Smallest  Largest  Part
+           3        22       22  add Ring 12 9
+       1,500       100      100  add Seal runner
+           3        98      100  subtract Seal runner
+
+      """
+  })
+}
+
+test "a part's pieces are exact past 64 bits" with scenarios {
+  most = Int.max_value()
+  with_tool(() => {
+    expect listed_parts("add Ring\n{most} {most}\n0 {most}\n0 {most}") == """
+                          Pieces  Smallest              Largest  Part
+      27,670,116,110,564,327,421         0  9223372036854775807  add Ring
+
+      """
+  })
+}
+
+test "a control character in a name is escaped, and nothing else is" with scenarios {
+  with_tool(() => {
+    for (name, shown) in [
+      ("a\u{1b}[2Jb", `a\x1b[2Jb`),
+      ("\u{0}\u{7f}", `\x00\x7f`),
+      ("a\u{9b}\u{202e}b", `a\xc2\x9b\xe2\x80\xaeb`),
+      ("a\t\tb", "a b"),
+      (`{"Düse" 1\2}`, `{"Düse" 1\2}`),
+    ] {
+      expect listed_parts("add {name}\n1 1").lines()[1] == "     1         1        1  add {shown}"
+    }
   })
 }
 
@@ -254,6 +315,13 @@ fn model_lines(
 
   counts["total"] = gaps.size
   listed = if stocked.is_empty() { "none" } else { stocked.map(shim => "{shim}").join(" ") }
+  lines += ["", "Pieces Smallest Largest Part"]
+  for part in parts {
+    sizes = part.sizes.flat_map(((size, pieces)) => List.filled(pieces, size)).sorted()
+    direction = if part.adds { "add" } else { "subtract" }
+    lines.push("{sizes.size} {sizes[0]} {sizes[sizes.size - 1]} {direction} part")
+  }
+
   lines += [
     "",
     "Allowed gap: {shop.low} to {shop.low + shop.width} microns",

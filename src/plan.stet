@@ -1,4 +1,5 @@
 // The whole answer for a design. Its claims tie the rules in NOTES.md to the design itself.
+import big { Nat }
 import ./choose
 import ./demand { Demand }
 import ./design { Design }
@@ -7,7 +8,8 @@ import ./stack { Tally }
 
 part proofs/plan
 
-pub data Plan { tallies: List<Tally>, shims: List<Thickness>, credited: Demand }
+// `pieces` has a count for each of the design's parts.
+pub data Plan { pieces: List<Nat>, tallies: List<Tally>, shims: List<Thickness>, credited: Demand }
 
 pub fn plan_for(given: Design) -> Plan {
   // Each gap has its exact count, and none is left out or listed twice.
@@ -24,6 +26,15 @@ pub fn plan_for(given: Design) -> Plan {
   // Fixed and unfixable assemblies add up to all combinations.
   claim result.credited.fixed().value() + result.credited.unfixable.value()
     == stack.combinations(given.parts)
+
+  // Each part has the sum of its counts, and those multiply to the same total.
+  claim result.pieces.size == given.parts.size
+  claim every at, part in given.parts {
+    result.pieces[at].value() == part.measurements.sum(each => each.pieces)
+  }
+
+  claim stack.product(result.pieces)
+    == result.credited.fixed().value() + result.credited.unfixable.value()
 
   // The shims are a set that the shop could stock, and no other such set leaves fewer unfixable.
   claim result.shims.size <= given.stock and choose.is_from(given.catalog, result.shims)
@@ -72,5 +83,5 @@ pub fn plan_for(given: Design) -> Plan {
     dropping_a_shim(tallies, given.allowed, shims, given.preference, at)
   }
 
-  Plan { tallies, shims, credited }
+  Plan { pieces: stack.count_pieces(given.parts), tallies, shims, credited }
 }

@@ -1,5 +1,6 @@
 // Writes a plan out for people to read.
 import big { Nat }
+import system
 import unicode
 import ./design { Design }
 import ./fit { Outcome, Preference }
@@ -54,6 +55,20 @@ pub fn gap_table(given: Design, planned: Plan) -> Text {
     outcome = fit.outcome(tally.gap, given.allowed, planned.shims, given.preference)
     count = tally.count.decimal().with_commas()
     rows.push(["{tally.gap}", count, percent(tally.count, total), label(outcome)])
+  }
+
+  unicode.format_table(rows, [:right, :right, :right, :left])
+}
+
+// What was counted for each part, so that a slip in the design shows.
+pub fn part_table(given: Design, planned: Plan) -> Text {
+  var rows: List<List<Text>> = [["Pieces", "Smallest", "Largest", "Part"]]
+  for at, part in given.parts {
+    sizes = part.measurements.map(each => each.size)
+    (some(smallest), some(largest)) = (sizes.min(), sizes.max())
+      else panic("a part with no pieces is refused when the design is read")
+    name = system.unquoted_line("{part.direction.name} {part.name}")
+    rows.push([planned.pieces[at].decimal().with_commas(), "{smallest}", "{largest}", "{name}"])
   }
 
   unicode.format_table(rows, [:right, :right, :right, :left])

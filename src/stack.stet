@@ -52,6 +52,31 @@ pub spec fn gaps_ascend(tallies: [Tally]) -> Bool {
   }
 }
 
+// The product of these counts.
+pub spec fn product(counts: [Nat]) -> Int {
+  last = counts.last() else return 1
+  product(counts[..counts.size - 1]) * last.value()
+}
+
+// How many pieces of each part were measured.
+pub fn count_pieces(parts: [Part]) -> List<Nat> {
+  claim result.size == parts.size
+  claim every at, part in parts {
+    result[at].value() == part.measurements.sum(each => each.pieces)
+  }
+
+  claim product(result) == combinations(parts)
+
+  var counts = List<Nat>()
+  for part in parts {
+    var count = Nat.zero()
+    for each in part.measurements { count = count.add(Nat.from_u64(u64(each.pieces))) }
+    counts.push(count)
+  }
+
+  counts
+}
+
 // Lists every gap that the parts can give, and no other, narrowest first.
 pub fn count_gaps(parts: [Part]) -> List<Tally> {
   claim every tally in result { tally.count.value() == ways(parts, tally.gap) }

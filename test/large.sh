@@ -24,7 +24,8 @@ awk 'BEGIN {
 }' > large
 "$PROGRAM" large > out
 expect_equal "$(count_of total)" "$(printf '1%0180d' 0)"
-expect_equal "$(grep -c '^ *[0-9]' out)" 5941
+expect_equal "$(grep -c '^ *[0-9].*%' out)" 5941
+expect_equal "$(grep -cE '^ 1,000 +(50150 +50249  add|50000 +50099  subtract) part ' out)" 60
 
 # The gaps form a bell around 4,500, so the best shims cover the middle 550 with no overlap.
 expect_equal "$(sed -n 's/^Shims to stock.*: //p' out)" "$(seq 4126 11 4665 | paste -sd ' ' -)"
