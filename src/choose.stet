@@ -1,18 +1,20 @@
-// Chooses the shims to stock.
+// Finds the thickest of the best sets of shims to stock.
 //
 // Going up from the narrowest gap, each gap is either left alone or given a shim. That shim may as
 // well be the thickest one that fits, since it reaches furthest into the wider gaps still to come.
 // So each gap has just two options, and dynamic programming compares them, in one pass over the
 // gaps for each shim that's stocked.
+//
+// A shim may be negative here, because prefer.stet also runs this on a design's mirror image.
 import big { Nat }
 import ./demand { lost }
-import ./fit { Allowed, Thickness, is_within }
+import ./fit { Allowed, is_within }
 import ./stack { Tally }
 
 part proofs/choose
 
 // The thickest shim that fits a gap, and the index of the first gap that's too wide for it.
-data Cover { shim: Thickness, next: Size }
+data Cover { shim: Int, next: Size }
 
 // The two options at one gap. `at_stake` is how many combinations are lost if it's left alone.
 data Step { at_stake: Nat, cover: Cover? }
@@ -22,29 +24,24 @@ data Step { at_stake: Nat, cover: Cover? }
 // gaps at all.
 data Pass { losses: List<Nat>, covers: List<Bool> }
 
-pub spec fn is_from(catalog: [Thickness], shims: [Thickness]) -> Bool {
+pub spec fn is_from(catalog: [Int], shims: [Int]) -> Bool {
   every shim in shims { catalog.has(shim) }
 }
 
 // Returns the set of at most `limit` shims that rescues the most, thinnest first. Of the sets that
 // tie, it returns the smallest, and then the one with the thickest shims.
-pub fn best_shims(
-  tallies: [Tally],
-  allowed: Allowed,
-  catalog: [Thickness],
-  limit: Int,
-) -> List<Thickness> {
+pub fn thickest_set(tallies: [Tally], allowed: Allowed, catalog: [Int], limit: Int) -> List<Int> {
   require limit >= 0
   proved require stack.gaps_ascend(tallies)
   claim result.size <= limit and is_from(catalog, result)
   claim fit.shims_ascend(result)
-  claim every other: List<Thickness> {
+  claim every other: List<Int> {
     if is_from(catalog, other) and other.size <= limit {
       lost(tallies, allowed, result) <= lost(tallies, allowed, other)
     }
   }
 
-  claim every other: List<Thickness> {
+  claim every other: List<Int> {
     if is_from(catalog, other) and other.size < result.size {
       lost(tallies, allowed, result) < lost(tallies, allowed, other)
     }
@@ -67,7 +64,7 @@ pub fn best_shims(
   shims = follow(steps, decisions)
   proof picks_ascend(tallies, allowed, catalog, steps, decisions.size, 0)
   proof picks_are_sound(tallies, allowed, catalog, steps, decisions.size, 0)
-  prove every other: List<Thickness> {
+  prove every other: List<Int> {
     if is_from(catalog, other) {
       (if other.size <= limit {
         lost(tallies, allowed, shims) <= lost(tallies, allowed, other)
@@ -83,7 +80,7 @@ pub fn best_shims(
   shims
 }
 
-fn steps_for(tallies: [Tally], allowed: Allowed, catalog: [Thickness]) -> List<Step> {
+fn steps_for(tallies: [Tally], allowed: Allowed, catalog: [Int]) -> List<Step> {
   proved require stack.gaps_ascend(tallies)
   claim are_steps(tallies, allowed, catalog, result)
 
@@ -99,7 +96,7 @@ fn steps_for(tallies: [Tally], allowed: Allowed, catalog: [Thickness]) -> List<S
   steps
 }
 
-fn cover_for(tallies: [Tally], allowed: Allowed, catalog: [Thickness], at: Size) -> Cover? {
+fn cover_for(tallies: [Tally], allowed: Allowed, catalog: [Int], at: Size) -> Cover? {
   proved require at < tallies.size and stack.gaps_ascend(tallies) and catalog.is_sorted()
   claim is_cover(tallies, allowed, catalog, at, result)
 
@@ -141,11 +138,11 @@ fn run_pass(steps: [Step], with_one_fewer: [Nat]?, slots: ProofOnly<Int>) -> Pas
 }
 
 // Collects the shims that the passes decided on. `decisions[n]` is for when n + 1 shims are left.
-fn follow(steps: [Step], decisions: [List<Bool>]) -> List<Thickness> {
+fn follow(steps: [Step], decisions: [List<Bool>]) -> List<Int> {
   proved require every at, covers in decisions { are_covers(steps, at + 1, covers) }
   claim result == picks(steps, decisions.size, 0)
 
-  var shims = List<Thickness>(), slots = decisions.size, at = 0
+  var shims = List<Int>(), slots = decisions.size, at = 0
   while slots > 0 and at < steps.size {
     invariant shims + picks(steps, slots, at) == picks(steps, decisions.size, 0)
 

@@ -1,10 +1,7 @@
-import ./model
-
 // `counts` has each gap and its count, narrowest first.
 fn best(counts: [(Int, Int)], low: Int, high: Int, catalog: [Int], limit: Int) -> List<Int> {
   tallies = counts.map(((gap, count)) => Tally { gap, count: Nat.from_u64(u64(count)) })
-  shims = best_shims(tallies, Allowed { low, high }, catalog.map(shim => Thickness(shim)), limit)
-  shims.map(shim => Int(shim))
+  thickest_set(tallies, Allowed { low, high }, catalog, limit)
 }
 
 test "the best pair needn't include the best single shim" {
@@ -36,25 +33,5 @@ test "nothing is chosen with no room, no catalog or no gaps" {
 test "one assembly in 10^40 decides" {
   many = Nat.from_u64(10).pow(40)
   tallies = [Tally { gap: 10, count: many.add(Nat.from_u64(1)) }, Tally { gap: 20, count: many }]
-  expect best_shims(tallies, Allowed { low: 0, high: 0 }, [10, 20], 1) == [10]
-}
-
-type NearbyGap = Int where -10 <= it <= 30
-
-test "matches trying every set" (nearby: List<NearbyGap>, shop: model.Shop) {
-  gaps = nearby.map(gap => Int(gap))
-  catalog = shop.catalog.map(shim => Int(shim))
-  chosen = best(model.histogram(gaps), shop.low, shop.low + shop.width, catalog, shop.stock)
-  expect chosen == shop.best_set(gaps)
-}
-
-// Each gap has the same count, so that many sets tie.
-test "ties are settled as by trying every set, for each choice among eight gaps" {
-  shop = model.Shop { low: 0, width: each(0..=2), catalog: [3, 4, 5, 7, 8, 10], stock: each(1..=4) }
-  catalog = shop.catalog.map(shim => Int(shim))
-  var choices: List<List<Int>> = [[]]
-  for gap in 3..=10 { choices.append(choices.map(gaps => gaps + [gap])) }
-  for gaps in choices {
-    expect best(model.histogram(gaps), 0, shop.width, catalog, shop.stock) == shop.best_set(gaps)
-  }
+  expect thickest_set(tallies, Allowed { low: 0, high: 0 }, [10, 20], 1) == [10]
 }

@@ -9,7 +9,7 @@ part proofs/demand
 pub data Demand { needs_no_shim: Nat, by_shim: Map<Thickness, Nat>, unfixable: Nat }
 
 // How many combinations these shims leave unfixable.
-pub spec fn lost(tallies: [Tally], allowed: Allowed, shims: [Thickness]) -> Int {
+pub spec fn lost(tallies: [Tally], allowed: Allowed, shims: [Int]) -> Int {
   tallies.sum(tally => if fit.is_unfixable(allowed, tally.gap, shims) {
     tally.count.value()
   } else {

@@ -15,7 +15,7 @@ pub type Outcome = needs_no_shim | shim(Thickness) | unfixable
 pub spec fn is_within(allowed: Allowed, gap: Int) -> Bool { allowed.low <= gap <= allowed.high }
 
 // The assembly isn't good as it is, and none of these shims makes it so.
-pub spec fn is_unfixable(allowed: Allowed, gap: Int, shims: [Thickness]) -> Bool {
+pub spec fn is_unfixable(allowed: Allowed, gap: Int, shims: [Int]) -> Bool {
   not is_within(allowed, gap) and every shim in shims { not is_within(allowed, gap - shim) }
 }
 
@@ -78,7 +78,7 @@ pub fn outcome(gap: Gap, allowed: Allowed, shims: [Thickness], preference: Prefe
 }
 
 // Each shim is thicker than all those before it.
-pub spec fn shims_ascend(shims: [Thickness]) -> Bool {
+pub spec fn shims_ascend(shims: [Int]) -> Bool {
   every later in 0..shims.size {
     every earlier in 0..later { shims[earlier] < shims[later] }
   }

@@ -300,7 +300,7 @@ fn model_lines(
   batch: Int,
 ) -> List<Text> {
   gaps = model.assemblies(parts)
-  stocked = shop.best_set(gaps)
+  stocked = shop.best_set(gaps, preference)
   var lines: List<Text> = ["Gap Combinations Odds Outcome"], counts = Map<Text, Int>()
   for (gap, count) in model.histogram(gaps) {
     outcome = match shop.shim_for(gap, stocked, preference) {

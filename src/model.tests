@@ -45,12 +45,19 @@ fn Shop.rescues(self, gaps: [Int], shims: [Int]) -> Int {
   gaps.count(gap => not @accepts(gap) and shims.any(shim => @accepts(gap - shim)))
 }
 
-// Tries every set of shims. A tie goes to the smaller set, and then to the thicker shims.
-pub fn Shop.best_set(self, gaps: [Int]) -> List<Int> {
+// Tries every set of shims. A tie goes to the smaller set, and then to the preference.
+pub fn Shop.best_set(self, gaps: [Int], preference: Str) -> List<Int> {
   var sets: List<List<Int>> = [[]]
   for shim in Set.of(@catalog).keys().sorted() { sets.append(sets.map(set => set + [Int(shim)])) }
   sets.retain(set => set.size <= @stock)
-  sets.max_by(set => (@rescues(gaps, set), -set.size, set)) else panic("the empty set is there")
+  best = sets.map(set => (@rescues(gaps, set), -set.size)).max()
+  tied = sets.filter(set => (@rescues(gaps, set), -set.size) == best)
+  chosen = match preference {
+    "thinnest" => tied.min()
+    else => tied.max()
+  }
+
+  chosen else panic("the empty set is there")
 }
 
 // The shim that an assembly gets, of those in `stocked`, which has the thinnest first.

@@ -4,6 +4,7 @@ import ./choose
 import ./demand { Demand }
 import ./design { Design }
 import ./fit { Thickness }
+import ./prefer
 import ./stack { Tally }
 
 part proofs/plan
@@ -74,7 +75,7 @@ pub fn plan_for(given: Design) -> Plan {
   claim every shim in result.shims { result.credited.count(:shim(shim)).value() > 0 }
 
   tallies = stack.count_gaps(given.parts)
-  shims = choose.best_shims(tallies, given.allowed, given.catalog, given.stock)
+  shims = prefer.best_shims(tallies, given.allowed, given.catalog, given.stock, given.preference)
   credited = demand.credit(tallies, given.allowed, shims, given.preference)
   prove every at in 0..shims.size { credited.count(:shim(shims[at])).value() > 0 } by {
     // The set does worse without this shim, and only the assemblies credited to it can be why.

@@ -5,7 +5,7 @@ part of choose
 spec fn is_cover(
   tallies: [Tally],
   allowed: Allowed,
-  catalog: [Thickness],
+  catalog: [Int],
   at: Int,
   found: Cover?,
 ) -> Bool {
@@ -22,20 +22,14 @@ spec fn is_cover(
     and (every far in cover.next..tallies.size { tallies[far].gap - cover.shim > allowed.high })
 }
 
-spec fn is_step(
-  tallies: [Tally],
-  allowed: Allowed,
-  catalog: [Thickness],
-  at: Int,
-  step: Step,
-) -> Bool {
+spec fn is_step(tallies: [Tally], allowed: Allowed, catalog: [Int], at: Int, step: Step) -> Bool {
   require 0 <= at < tallies.size
 
   at_stake = if is_within(allowed, tallies[at].gap) { 0 } else { tallies[at].count.value() }
   step.at_stake.value() == at_stake and is_cover(tallies, allowed, catalog, at, step.cover)
 }
 
-spec fn are_steps(tallies: [Tally], allowed: Allowed, catalog: [Thickness], steps: [Step]) -> Bool {
+spec fn are_steps(tallies: [Tally], allowed: Allowed, catalog: [Int], steps: [Step]) -> Bool {
   steps.size == tallies.size
     and every at, step in steps { is_step(tallies, allowed, catalog, at, step) }
 }
@@ -64,7 +58,7 @@ spec fn helps(steps: [Step], slots: Int) -> Bool {
   least_loss(steps, slots, 0) < least_loss(steps, slots - 1, 0)
 }
 
-spec fn picks(steps: [Step], slots: Int, at: Int) -> [Thickness] {
+spec fn picks(steps: [Step], slots: Int, at: Int) -> [Int] {
   decreases (slots, steps.size - at)
 
   if slots <= 0 or not (0 <= at < steps.size) { return [] }
@@ -85,19 +79,19 @@ spec fn are_covers(steps: [Step], slots: Int, covers: [Bool]) -> Bool {
     and every at in 0..covers.size { covers[at] == should_cover(steps, slots, at) }
 }
 
-spec fn loss_at(tally: Tally, allowed: Allowed, shims: [Thickness]) -> Int {
+spec fn loss_at(tally: Tally, allowed: Allowed, shims: [Int]) -> Int {
   if fit.is_unfixable(allowed, tally.gap, shims) { tally.count.value() } else { 0 }
 }
 
 // What these shims lose among the gaps from `at` on.
-spec fn loss_from(tallies: [Tally], allowed: Allowed, shims: [Thickness], at: Int) -> Int {
+spec fn loss_from(tallies: [Tally], allowed: Allowed, shims: [Int], at: Int) -> Int {
   decreases tallies.size - at
 
   if not (0 <= at < tallies.size) { return 0 }
   loss_at(tallies[at], allowed, shims) + loss_from(tallies, allowed, shims, at + 1)
 }
 
-proof fn loss_is_lost(tallies: [Tally], allowed: Allowed, shims: [Thickness], at: Int) {
+proof fn loss_is_lost(tallies: [Tally], allowed: Allowed, shims: [Int], at: Int) {
   require 0 <= at <= tallies.size
   decreases tallies.size - at
   claim loss_from(tallies, allowed, shims, at) == lost(tallies[at..], allowed, shims)
@@ -109,8 +103,8 @@ proof fn loss_is_lost(tallies: [Tally], allowed: Allowed, shims: [Thickness], at
 proof fn compare_losses(
   tallies: [Tally],
   allowed: Allowed,
-  better: [Thickness],
-  worse: [Thickness],
+  better: [Int],
+  worse: [Int],
   from: Int,
 ) {
   require 0 <= from <= tallies.size
@@ -134,11 +128,11 @@ proof fn compare_losses(
 proof fn no_set_loses_less(
   tallies: [Tally],
   allowed: Allowed,
-  catalog: [Thickness],
+  catalog: [Int],
   steps: [Step],
   slots: Int,
   at: Int,
-  shims: [Thickness],
+  shims: [Int],
 ) {
   require are_steps(tallies, allowed, catalog, steps), 0 <= at <= steps.size
   require is_from(catalog, shims), shims.size <= slots
@@ -166,7 +160,7 @@ proof fn no_set_loses_less(
 proof fn picks_are_sound(
   tallies: [Tally],
   allowed: Allowed,
-  catalog: [Thickness],
+  catalog: [Int],
   steps: [Step],
   slots: Int,
   at: Int,
@@ -189,7 +183,7 @@ proof fn picks_are_sound(
 proof fn picks_are_thicker(
   tallies: [Tally],
   allowed: Allowed,
-  catalog: [Thickness],
+  catalog: [Int],
   steps: [Step],
   slots: Int,
   at: Int,
@@ -213,7 +207,7 @@ proof fn picks_are_thicker(
 proof fn picks_ascend(
   tallies: [Tally],
   allowed: Allowed,
-  catalog: [Thickness],
+  catalog: [Int],
   steps: [Step],
   slots: Int,
   at: Int,
@@ -237,11 +231,11 @@ proof fn picks_ascend(
 proof fn nothing_left_to_rescue(
   tallies: [Tally],
   allowed: Allowed,
-  catalog: [Thickness],
+  catalog: [Int],
   steps: [Step],
   slots: Int,
   at: Int,
-  other: [Thickness],
+  other: [Int],
 ) {
   require are_steps(tallies, allowed, catalog, steps), 0 <= at < steps.size, slots >= 0
   require not helps(steps, slots + 1), is_from(catalog, other)
@@ -260,10 +254,10 @@ proof fn nothing_left_to_rescue(
 proof fn picks_are_best(
   tallies: [Tally],
   allowed: Allowed,
-  catalog: [Thickness],
+  catalog: [Int],
   steps: [Step],
   slots: Int,
-  other: [Thickness],
+  other: [Int],
 ) {
   require are_steps(tallies, allowed, catalog, steps), slots >= 0, is_from(catalog, other)
   claim if other.size <= slots or not helps(steps, slots + 1) {

@@ -1,0 +1,39 @@
+// Lets the design's preference choose among the equally good sets of shims.
+import ./choose
+import ./fit { Allowed, Preference, Thickness }
+import ./stack { Tally }
+
+// Returns the set of at most `limit` shims that rescues the most, thinnest first. Of the sets that
+// tie, it returns the smallest, and then the one that suits the preference.
+pub fn best_shims(
+  tallies: [Tally],
+  allowed: Allowed,
+  catalog: [Thickness],
+  limit: Int,
+  preference: Preference,
+) -> List<Thickness> {
+  require limit >= 0
+  proved require stack.gaps_ascend(tallies)
+
+  shims = match preference {
+    :thinnest => thinnest_set(tallies, allowed, catalog, limit)
+    :thickest | :centered => choose.thickest_set(tallies, allowed, catalog, limit)
+  }
+
+  shims.map(shim => Thickness(shim))
+}
+
+// In a mirror, every shim fits the same assemblies as before, but the thinnest looks thickest. A
+// gap is reflected to `-1 - gap`, since negating the lowest limit would overflow.
+fn thinnest_set(tallies: [Tally], allowed: Allowed, catalog: [Thickness], limit: Int) -> List<Int> {
+  require limit >= 0
+  proved require stack.gaps_ascend(tallies)
+
+  var mirrored = tallies.map(tally => Tally { gap: -1 - tally.gap, count: tally.count })
+  mirrored.reverse()
+  limits = Allowed { low: -1 - allowed.high, high: -1 - allowed.low }
+  negated(choose.thickest_set(mirrored, limits, negated(catalog), limit))
+}
+
+// Negates each shim, and turns the list around so that an ascending one still ascends.
+fn negated(shims: [Int]) -> List<Int> { shims.map(shim => -shim).reversed() }
