@@ -107,6 +107,17 @@ test "the stated preference is the one that's printed and credited" with scenari
   })
 }
 
+test "the preference chooses among equally good sets" with scenarios {
+  housing = "gap 40 60\ncatalog 190 200 210\nstock 1\nadd Housing\n250 1\n"
+  with_tool(() => {
+    for (preference, shim) in [("thinnest", 190), ("centered", 200), ("thickest", 210)] {
+      lines = unpadded_lines(run_command("-", input: "{housing}prefer {preference}").stdout)
+      expect lines[1] == "250 1 100.0000% shim {shim}"
+      expect lines.has("Shims to stock (at most 1): {shim}")
+    }
+  })
+}
+
 test "--batch scales the expected demand" with scenarios {
   with_tool(() => {
     printed = run_command("in --batch 50").stdout

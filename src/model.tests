@@ -33,7 +33,7 @@ pub fn histogram(gaps: [Int]) -> List<(Int, Int)> {
 
 pub type SmallGap = Int where -8 <= it <= 8
 pub type SmallShim = Int where 1 <= it <= 20
-pub type SmallCatalog = List<SmallShim> where 1 <= it.size <= 6
+pub type SmallCatalog = List<SmallShim> where 1 <= it.size <= 9
 pub type UpToFive = Int where 0 <= it <= 5
 
 // The allowed gap runs from `low` to `low + width`.
@@ -45,6 +45,18 @@ fn Shop.rescues(self, gaps: [Int], shims: [Int]) -> Int {
   gaps.count(gap => not @accepts(gap) and shims.any(shim => @accepts(gap - shim)))
 }
 
+// How far the assemblies that get a shim end up from the middle, in all. Halves are exact in a
+// float.
+fn Shop.total_distance(self, gaps: [Int], shims: [Int]) -> F64 {
+  middle = F64(@low) + F64(@width) / 2.0
+  var total = 0.0
+  for gap in gaps {
+    if @shim_for(gap, shims, "centered") is some(shim) { total += (F64(gap - shim) - middle).abs() }
+  }
+
+  total
+}
+
 // Tries every set of shims. A tie goes to the smaller set, and then to the preference.
 pub fn Shop.best_set(self, gaps: [Int], preference: Str) -> List<Int> {
   var sets: List<List<Int>> = [[]]
@@ -54,7 +66,8 @@ pub fn Shop.best_set(self, gaps: [Int], preference: Str) -> List<Int> {
   tied = sets.filter(set => (@rescues(gaps, set), -set.size) == best)
   chosen = match preference {
     "thinnest" => tied.min()
-    else => tied.max()
+    "thickest" => tied.max()
+    else => tied.min_by(set => (@total_distance(gaps, set), copy set))
   }
 
   chosen else panic("the empty set is there")

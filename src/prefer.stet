@@ -1,6 +1,8 @@
 // Lets the design's preference choose among the equally good sets of shims.
+import ./center
 import ./choose
 import ./fit { Allowed, Preference, Thickness }
+import ./score { Scores }
 import ./stack { Tally }
 
 // Returns the set of at most `limit` shims that rescues the most, thinnest first. Of the sets that
@@ -17,7 +19,8 @@ pub fn best_shims(
 
   shims = match preference {
     :thinnest => thinnest_set(tallies, allowed, catalog, limit)
-    :thickest | :centered => choose.thickest_set(tallies, allowed, catalog, limit)
+    :thickest => choose.thickest_set(tallies, allowed, catalog, limit)
+    :centered => centered_set(tallies, allowed, catalog, limit)
   }
 
   shims.map(shim => Thickness(shim))
@@ -37,3 +40,28 @@ fn thinnest_set(tallies: [Tally], allowed: Allowed, catalog: [Thickness], limit:
 
 // Negates each shim, and turns the list around so that an ascending one still ascends.
 fn negated(shims: [Int]) -> List<Int> { shims.map(shim => -shim).reversed() }
+
+// At each place, every equally good set has a shim between the thinnest set's and the thickest
+// set's. That usually leaves few to try.
+fn centered_set(tallies: [Tally], allowed: Allowed, catalog: [Thickness], limit: Int) -> List<Int> {
+  require limit >= 0
+  proved require stack.gaps_ascend(tallies)
+
+  thickest = choose.thickest_set(tallies, allowed, catalog, limit)
+  thinnest = thinnest_set(tallies, allowed, catalog, thickest.size)
+  sorted = catalog.sorted()
+  var options = List<[Int]>()
+  for place in 0..thickest.size {
+    options.push(between(sorted, thinnest[place], thickest[place]))
+  }
+
+  center.best_set(Scores.new(tallies, allowed), options)
+}
+
+fn between(sorted: [Int], thinnest: Int, thickest: Int) -> [Int] {
+  sorted[
+    sorted.partition_point(shim => shim < thinnest)..sorted.partition_point(
+      shim => shim <= thickest
+    )
+  ]
+}

@@ -27,13 +27,28 @@ expect_equal "$(count_of total)" "$(printf '1%0180d' 0)"
 expect_equal "$(grep -c '^ *[0-9].*%' out)" 5941
 expect_equal "$(grep -cE '^ 1,000 +(50150 +50249  add|50000 +50099  subtract) part ' out)" 60
 
-# The gaps form a bell around 4,500, so the best shims cover the middle 550 with no overlap.
-expect_equal "$(sed -n 's/^Shims to stock.*: //p' out)" "$(seq 4126 11 4665 | paste -sd ' ' -)"
-
 # These were worked out apart from the program, in exact fractions.
 expect_equal "$(figures_of 1530)" '<0.0001% unfixable'
 expect_equal "$(figures_of 'all fixed')" '78.0689% 780.69'
 expect_equal "$(figures_of unfixable)" '21.9311% 219.31'
+
+# Prints the shims to stock for the same parts, with this allowed gap and preference.
+shims_for() {
+  sed "s/^gap .*/gap $1/; s/^prefer .*/prefer $2/" large | "$PROGRAM" - --summary |
+    sed -n 's/^Shims to stock.*: //p'
+}
+
+# The gaps form a bell around 4,500, so the best shims cover the middle 550 with no overlap. Two
+# sets do that, and as mirror images they're equally centered.
+expect_equal "$(shims_for '100 110' thickest)" "$(seq -s ' ' 4126 11 4665)"
+expect_equal "$(shims_for '100 110' thinnest)" "$(seq -s ' ' 4125 11 4664)"
+expect_equal "$(shims_for '100 110' centered)" "$(seq -s ' ' 4125 11 4664)"
+
+# Six shims fix every gap from 1,530 to 7,470 with 65 microns to spare, so a great many sets tie.
+# The centered one was worked out apart from the program.
+expect_equal "$(shims_for '0 1000' thickest)" "$(seq -s ' ' 1530 1001 6535)"
+expect_equal "$(shims_for '0 1000' thinnest)" "$(seq -s ' ' 1465 1001 6470)"
+expect_equal "$(shims_for '0 1000' centered)" '1530 2531 3532 4468 5469 6470'
 
 max=9223372036854775807
 cat > extreme <<END
