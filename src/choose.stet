@@ -11,7 +11,7 @@ import ./demand { lost }
 import ./fit { Allowed, is_within }
 import ./stack { Tally }
 
-part proofs/choose
+part proofs/choose, proofs/thickest
 
 // The thickest shim that fits a gap, and the index of the first gap that's too wide for it.
 data Cover { shim: Int, next: Size }
@@ -28,23 +28,56 @@ pub spec fn is_from(catalog: [Int], shims: [Int]) -> Bool {
   every shim in shims { catalog.has(shim) }
 }
 
+// The shop could stock these shims. No such set rescues more, and no smaller one rescues as many.
+pub spec fn is_best(
+  tallies: [Tally],
+  allowed: Allowed,
+  catalog: [Int],
+  limit: Int,
+  shims: [Int],
+) -> Bool {
+  shims.size <= limit
+    and is_from(catalog, shims)
+    and fit.shims_ascend(shims)
+    and (every other: List<Int> {
+      if is_from(catalog, other) and other.size <= limit {
+        lost(tallies, allowed, shims) <= lost(tallies, allowed, other)
+      }
+    })
+    and (every other: List<Int> {
+      if is_from(catalog, other) and other.size < shims.size {
+        lost(tallies, allowed, shims) < lost(tallies, allowed, other)
+      }
+    })
+}
+
+// `other` is a set of as many catalog shims, thinnest first, that rescues as many assemblies.
+pub spec fn ties_with(
+  tallies: [Tally],
+  allowed: Allowed,
+  catalog: [Int],
+  shims: [Int],
+  other: [Int],
+) -> Bool {
+  is_from(catalog, other)
+    and fit.shims_ascend(other)
+    and other.size == shims.size
+    and lost(tallies, allowed, other) == lost(tallies, allowed, shims)
+}
+
+// At each place, the first set's shim is no thicker than the second's.
+pub spec fn is_no_thicker(thin: [Int], thick: [Int]) -> Bool {
+  thin.size == thick.size and every place in 0..thin.size { thin[place] <= thick[place] }
+}
+
 // Returns the set of at most `limit` shims that rescues the most, thinnest first. Of the sets that
 // tie, it returns the smallest, and then the one with the thickest shims.
 pub fn thickest_set(tallies: [Tally], allowed: Allowed, catalog: [Int], limit: Int) -> List<Int> {
   require limit >= 0
   proved require stack.gaps_ascend(tallies)
-  claim result.size <= limit and is_from(catalog, result)
-  claim fit.shims_ascend(result)
+  claim is_best(tallies, allowed, catalog, limit, result)
   claim every other: List<Int> {
-    if is_from(catalog, other) and other.size <= limit {
-      lost(tallies, allowed, result) <= lost(tallies, allowed, other)
-    }
-  }
-
-  claim every other: List<Int> {
-    if is_from(catalog, other) and other.size < result.size {
-      lost(tallies, allowed, result) < lost(tallies, allowed, other)
-    }
+    if ties_with(tallies, allowed, catalog, result, other) { is_no_thicker(other, result) }
   }
 
   steps = steps_for(tallies, allowed, catalog)
@@ -75,6 +108,12 @@ pub fn thickest_set(tallies: [Tally], allowed: Allowed, catalog: [Int], limit: I
     }
   } by {
     picks_are_best(tallies, allowed, catalog, steps, decisions.size, other)
+  }
+
+  prove every other: List<Int> {
+    if ties_with(tallies, allowed, catalog, shims, other) { is_no_thicker(other, shims) }
+  } by {
+    picks_are_thickest(tallies, allowed, catalog, steps, decisions.size, other, other.size)
   }
 
   shims
