@@ -27,7 +27,11 @@ pub fn best_set(scores: Scores, options: [[Int]]) -> List<Int> {
 }
 
 // What a tail adds to the score of a thinner shim.
-fn Tail.gain(self, scores: Scores, shim: Int) -> Integer { @score.sub(scores.overlap(shim, @shim)) }
+fn Tail.gain(self, scores: Scores, shim: Int) -> Integer {
+  proved require shim <= @shim
+
+  @score.sub(scores.overlap(shim, @shim))
+}
 
 // The index of the tail in `from..=to` that adds the most to this shim, or the first if they tie.
 fn best_follower(scores: Scores, shim: Int, tails: [Tail], from: Size, to: Size) -> Size {

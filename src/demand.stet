@@ -17,6 +17,21 @@ pub spec fn lost(tallies: [Tally], allowed: Allowed, shims: [Int]) -> Int {
   })
 }
 
+// How far the combinations end from the middle of the allowed gap in all, in half microns.
+pub spec fn off_center(tallies: [Tally], allowed: Allowed, shims: [Thickness]) -> Int {
+  require shims.size <= Size.max_items()
+
+  tallies.sum(tally => off_center_at(tally, allowed, shims))
+}
+
+// Only those that get a shim count, each with the one that `centered` credits it to.
+pub spec fn off_center_at(tally: Tally, allowed: Allowed, shims: [Thickness]) -> Int {
+  require shims.size <= Size.max_items()
+
+  :shim(shim) = outcome(tally.gap, allowed, shims, :centered) else return 0
+  tally.count.value() * (2 * (tally.gap - shim) - (allowed.low + allowed.high)).abs()
+}
+
 pub spec fn Demand.shimmed(self) -> Int { @by_shim.values().sum(count => count.value()) }
 
 // How many combinations get one of these shims. A shim that's listed twice counts twice.
