@@ -1,12 +1,25 @@
 // Lets the design's preference choose among the equally good sets of shims.
 import ./center
 import ./choose { is_best, is_from, is_no_thicker, ties_with }
-import ./demand { lost }
+import ./demand { lost, off_center }
 import ./fit { Allowed, Preference, Thickness }
 import ./score { Scores }
 import ./stack { Tally }
 
-part proofs/mirror
+part proofs/mirror, proofs/prefer
+
+// The chosen set leaves the gaps nearer the middle in all, or as near and is the thinner one.
+pub spec fn centers_better(
+  tallies: [Tally],
+  allowed: Allowed,
+  chosen: [Thickness],
+  other: [Thickness],
+) -> Bool {
+  require chosen.size <= Size.max_items(), other.size <= Size.max_items()
+
+  lead = off_center(tallies, allowed, other) - off_center(tallies, allowed, chosen)
+  lead > 0 or (lead == 0 and fit.sorts_first(chosen, other))
+}
 
 // Returns the set of at most `limit` shims that rescues the most, thinnest first. Of the sets that
 // tie, it returns the smallest, and then the one that suits the preference.
@@ -20,13 +33,11 @@ pub fn best_shims(
   require limit >= 0
   proved require stack.gaps_ascend(tallies)
 
-  shims = match preference {
-    :thinnest => thinnest_set(tallies, allowed, catalog, limit)
-    :thickest => choose.thickest_set(tallies, allowed, catalog, limit)
+  match preference {
+    :thinnest => thinnest_set(tallies, allowed, catalog, limit).map(shim => Thickness(shim))
+    :thickest => choose.thickest_set(tallies, allowed, catalog, limit).map(shim => Thickness(shim))
     :centered => centered_set(tallies, allowed, catalog, limit)
   }
-
-  shims.map(shim => Thickness(shim))
 }
 
 // In a mirror, every shim fits the same assemblies as before, but the thinnest looks thickest. A
@@ -79,25 +90,49 @@ fn negated(shims: [Int]) -> List<Int> {
 
 // At each place, every equally good set has a shim between the thinnest set's and the thickest
 // set's. That usually leaves few to try.
-fn centered_set(tallies: [Tally], allowed: Allowed, catalog: [Thickness], limit: Int) -> List<Int> {
+fn centered_set(
+  tallies: [Tally],
+  allowed: Allowed,
+  catalog: [Thickness],
+  limit: Int,
+) -> List<Thickness> {
   require limit >= 0
   proved require stack.gaps_ascend(tallies)
+  claim is_best(tallies, allowed, catalog, limit, result)
+  claim every other: List<Thickness> {
+    if ties_with(tallies, allowed, catalog, result, other) {
+      centers_better(tallies, allowed, result, other)
+    }
+  }
 
   thickest = choose.thickest_set(tallies, allowed, catalog, limit)
   thinnest = thinnest_set(tallies, allowed, catalog, thickest.size)
+  prove ties_with(tallies, allowed, catalog, thickest, thinnest)
   sorted = catalog.sorted()
-  var options = List<[Int]>()
+  var options = List<[Thickness]>()
   for place in 0..thickest.size {
-    options.push(between(sorted, thinnest[place], thickest[place]))
+    invariant options.size == place
+    invariant every done in 0..place {
+      is_between(catalog, thinnest[done], thickest[done], options[done])
+    }
+
+    shims = between(sorted, thinnest[place], thickest[place])
+    prove is_between(catalog, thinnest[place], thickest[place], shims)
+    options.push(shims)
   }
 
-  center.best_set(Scores.new(tallies, allowed), options)
+  scores = Scores.new(tallies, allowed)
+  proof bounds_give_options(catalog, thinnest, thickest, options)
+  shims = center.best_set(scores, options)
+  proof best_pick_is_best(scores, catalog, limit, thinnest, thickest, options, shims)
+  shims
 }
 
-fn between(sorted: [Int], thinnest: Int, thickest: Int) -> [Int] {
-  sorted[
-    sorted.partition_point(shim => shim < thinnest)..sorted.partition_point(
-      shim => shim <= thickest
-    )
-  ]
+fn between(sorted: [Thickness], thinnest: Int, thickest: Int) -> [Thickness] {
+  proved require sorted.is_sorted() and thinnest <= thickest
+  claim is_between(sorted, thinnest, thickest, result)
+
+  start = sorted.partition_point(shim => shim < thinnest)
+  end = sorted.partition_point(shim => shim <= thickest)
+  sorted[start..end]
 }

@@ -71,8 +71,13 @@ fn Scores.up_to(self, widest: i128) -> read Totals {
   @totals[end]
 }
 
+fn halfway_between(first: i128, last: i128) -> i128 {
+  claim 0 <= first + last - 2 * result <= 1
+
+  (first + last).floor_div(2)
+}
+
 // What's counted twice if two shims' scores are added, which is the lower of the two at each gap.
-// A shim's overlap with itself is its whole score.
 pub fn Scores.overlap(self, thin: Int, thick: Int) -> Integer {
   proved require thin <= thick
   claim result.value() == @shared(thin, thick)
@@ -83,20 +88,19 @@ pub fn Scores.overlap(self, thin: Int, thick: Int) -> Integer {
   if first > last { return Integer.from_int(0) }
 
   // The smaller margin is `gap - first` up to halfway, and then `last - gap`.
+  halfway = halfway_between(first, last)
   start = @up_to(first - 1)
-  middle = @up_to((first + last).floor_div(2))
+  middle = @up_to(halfway)
   end = @up_to(last)
   rising = middle.gaps.sub(start.gaps).sub(times(middle.count.sub(start.count), first))
   falling = times(end.count.sub(middle.count), last).sub(end.gaps.sub(middle.gaps))
-  proof overlap_from_totals(
-    @tallies,
-    @allowed,
-    @bonus.value(),
-    thin,
-    thick,
-    first,
-    (first + last).floor_div(2),
-    last,
-  )
+  proof overlap_from_totals(@tallies, @allowed, @bonus.value(), thin, thick, first, halfway, last)
   @bonus.mul(end.count.sub(start.count)).add(rising).add(falling)
+}
+
+// A shim's overlap with itself is its whole score.
+pub fn Scores.of_shim(self, shim: Int) -> Integer {
+  claim result.value() == @shared(shim, shim)
+
+  @overlap(shim, shim)
 }
