@@ -54,6 +54,13 @@ pub fn plan_for(given: Design) -> Plan {
     }
   }
 
+  // No equally good set of that size suits the design's preference better.
+  claim every other: List<Thickness> {
+    if choose.ties_with(result.tallies, given.allowed, given.catalog, result.shims, other) {
+      prefer.suits(given.preference, result.tallies, given.allowed, result.shims, other)
+    }
+  }
+
   // The shims are listed thinnest first, and none of them twice.
   claim fit.shims_ascend(result.shims)
 
@@ -85,4 +92,15 @@ pub fn plan_for(given: Design) -> Plan {
   }
 
   Plan { pieces: stack.count_pieces(given.parts), tallies, shims, credited }
+}
+
+// The preference never changes how many assemblies are fixed, or how many thicknesses are stocked.
+pub proof fn preference_only_breaks_ties(one: Design, other: Design) {
+  require one.parts == other.parts, one.allowed == other.allowed
+  require one.catalog == other.catalog, one.stock == other.stock
+  claim if plan_for(one) returns first and plan_for(other) returns second {
+    first.shims.size == second.shims.size
+      and first.credited.needs_no_shim.value() + first.credited.shimmed()
+        == second.credited.needs_no_shim.value() + second.credited.shimmed()
+  }
 }

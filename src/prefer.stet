@@ -8,6 +8,24 @@ import ./stack { Tally }
 
 part proofs/mirror, proofs/prefer
 
+// The preference takes the chosen set over the other, or they're the same. For `thinnest` and
+// `thickest`, that's so at every place, and not just at the first where they differ.
+pub spec fn suits(
+  preference: Preference,
+  tallies: [Tally],
+  allowed: Allowed,
+  chosen: [Thickness],
+  other: [Thickness],
+) -> Bool {
+  require chosen.size <= Size.max_items(), other.size <= Size.max_items()
+
+  match preference {
+    :thinnest => is_no_thicker(chosen, other)
+    :thickest => is_no_thicker(other, chosen)
+    :centered => centers_better(tallies, allowed, chosen, other)
+  }
+}
+
 // The chosen set leaves the gaps nearer the middle in all, or as near and is the thinner one.
 pub spec fn centers_better(
   tallies: [Tally],
@@ -32,12 +50,25 @@ pub fn best_shims(
 ) -> List<Thickness> {
   require limit >= 0
   proved require stack.gaps_ascend(tallies)
+  claim is_best(tallies, allowed, catalog, limit, result)
+  claim every other: List<Thickness> {
+    if ties_with(tallies, allowed, catalog, result, other) {
+      suits(preference, tallies, allowed, result, other)
+    }
+  }
 
   match preference {
-    :thinnest => thinnest_set(tallies, allowed, catalog, limit).map(shim => Thickness(shim))
-    :thickest => choose.thickest_set(tallies, allowed, catalog, limit).map(shim => Thickness(shim))
+    :thinnest => as_thicknesses(thinnest_set(tallies, allowed, catalog, limit))
+    :thickest => as_thicknesses(choose.thickest_set(tallies, allowed, catalog, limit))
     :centered => centered_set(tallies, allowed, catalog, limit)
   }
+}
+
+fn as_thicknesses(shims: [Int]) -> List<Thickness> {
+  proved require every shim in shims { shim >= 1 }
+  claim result == shims
+
+  shims.map(shim => Thickness(shim))
 }
 
 // In a mirror, every shim fits the same assemblies as before, but the thinnest looks thickest. A
