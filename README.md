@@ -60,17 +60,22 @@ Add `--batch 250` for the demand in 250 assemblies, `--stock 1` to try another l
 | `gap LOW HIGH` | The allowed final gap. Either limit may be negative. |
 | `catalog THICKNESS...` | The shims that can be bought. Repeat the line for a long catalog. |
 | `stock COUNT` | The most thicknesses to stock. |
-| `prefer thinnest`, `thickest` or `centered` | Which shim an assembly gets if several fit. `centered` leaves the gap nearest the middle of what's allowed, and takes the thinner shim in a tie. |
+| `prefer thinnest`, `thickest` or `centered` | Which shim an assembly gets if several fit. `centered` leaves the gap nearest the middle of what's allowed, and takes the thinner shim in a tie. It also chooses among sets of shims that are equally good. |
 | `add NAME`, `subtract NAME` | A part that widens or narrows the gap. |
 | `SIZE COUNT` | How many pieces of the part above were measured at that size. |
+
+The shims to stock rescue the most assemblies, with as few thicknesses as can do that. Of the sets that are left, `thickest` takes the one whose thinnest shim is thickest, then whose next shim is, and so on, and `thinnest` does the opposite. `centered` takes the one whose shimmed assemblies end nearest the middle of the allowed gap in total, and then the thinnest.
 
 Lengths are whole microns, and `#` starts a comment. The final gap is the parts that add, less those that subtract, less at most one shim. The odds assume that each part is picked at random from its measured pieces. Combinations are exact, while odds and expected demand are rounded.
 
 ## What's proved
-These hold of the plan that's worked out for any design, if the command gives an answer. They begin once the design has been read, and stop before the plan is turned into text. See src/plan.stet and src/fit.stet.
+These hold of the plan that's worked out for any design, if the command gives an answer. They begin once the design has been read, and stop before the plan is turned into text. See src/plan.stet, src/prefer.stet and src/fit.stet.
 - Each gap's count is the exact number of combinations that give it. Every gap that the parts can give is listed once, narrowest first, and no other is.
 - Fixed and unfixable assemblies add up to all combinations.
+- Each part's Pieces is the sum of its counts, and they multiply to that same total.
 - The chosen shims come from the catalog and keep to the stock limit. No other such set rescues more, and no smaller one rescues as many.
+- No equally good set of that size suits the preference better.
+- The preference never changes how many assemblies are fixed, or how many thicknesses are stocked.
 - Each chosen shim is listed once, thinnest first, and at least one assembly gets it.
 - Each assembly is credited to one outcome. If it's good as it is, it gets no shim. Otherwise it gets the preferred one of the stocked shims that bring it within the allowed gap, and is unfixable only if none does. Deciding that always ends, and never crashes.
 - The assemblies that get the listed shims, and those that need none, add up to all that are fixed.
@@ -81,16 +86,17 @@ Rounding is proved by itself, for counts of any size (src/rounding.stet):
 ## What's only tested
 - Reading the design and the options. Generated designs have to read back as they were written, with any mix of line endings.
 - Printing, including which outcome is shown beside each gap. On small designs, every word and figure is compared with a model that builds every assembly and tries every set of shims. Fixed cases cover the layout, counts past 128 bits, and the example above.
-- Which of several equally good sets of the same size is chosen.
+- Each part's name, and its smallest and largest size.
 - That a run ends without a crash.
 
 ## What's checked at run time
 Indexes, overflow, and that there's at least one combination to divide by. If one of these checks fails, the command stops.
 
 ## Speed
-60 parts of 100 sizes each, with a catalog of 10,000 shims, take about a second and 15 MB. A test runs that design, but its time and memory were measured by hand.
+60 parts of 100 sizes each, with a catalog of 10,000 shims, take about a second and 15 MB, with any preference, and also with `gap 0 1000`. A test runs that design, but its time and memory were measured by hand.
 
 These were measured by hand too:
 - Time and memory grow with the number of different gaps, which has no limit. A million gaps take about a second and 300 MB.
-- They also grow with the gaps times the shims that end up stocked. 20,000 of each take about 6 seconds and 400 MB.
+- They also grow with the gaps times the shims that end up stocked. 20,000 of each take about 6 seconds and 400 MB, or 10 seconds with `centered`.
+- With `centered`, they grow with how many catalog shims could take each place in an equally good set. Stocking 2,500 of 5,000 shims that each rescue one assembly takes about 2 seconds and 100 MB, against 0.2 seconds with another preference.
 - Time grows with the gaps times the `SIZE COUNT` lines, even those that repeat a size. 20 parts of 10,000 pieces take about 7 seconds with a line for each piece, and 0.05 with a line for each size.
