@@ -47,6 +47,7 @@ pub fn best_set(scores: Scores, options: [[Thickness]]) -> List<Thickness> {
   var followers = List<List<Size>>()
   proof last_tails(scores, options[options.size - 1..], tails)
   for place in reverse 0..options.size - 1 {
+    // Each tail has the score of the best set from here on that begins with its shim.
     invariant followers.size == options.size - 1 - place
     invariant are_tails(scores, options[place..], followers, tails)
 
@@ -91,6 +92,8 @@ fn best_follower(scores: Scores, shim: Int, tails: [Tail], from: Size, to: Size)
     invariant at <= best <= to
       and most.value() == gain_of(scores, shim, tails[best])
       and tails[best].shim > shim
+
+    // Of the tails tried so far, `best` is the first that adds the most.
     invariant every later in at..tails.size { gain_of(scores, shim, tails[later]) <= most.value() }
     invariant every earlier in at..best { gain_of(scores, shim, tails[earlier]) < most.value() }
 

@@ -84,7 +84,6 @@ fn thinnest_set(tallies: [Tally], allowed: Allowed, catalog: [Thickness], limit:
   var mirrored = tallies.map(tally => Tally { gap: -1 - tally.gap, count: tally.count })
   mirrored.reverse()
   limits = Allowed { low: -1 - allowed.high, high: -1 - allowed.low }
-  prove is_mirror(tallies, allowed, mirrored, limits)
   thickest = choose.thickest_set(mirrored, limits, negated(catalog), limit)
   shims = negated(thickest)
   proof mirror_image(tallies, allowed, catalog, mirrored, limits, shims)
@@ -105,8 +104,6 @@ fn thinnest_set(tallies: [Tally], allowed: Allowed, catalog: [Thickness], limit:
     prove if ties_with(tallies, allowed, catalog, shims, other) {
       is_no_thicker(flipped(other), thickest)
     }
-
-    flipping_reverses_order(other, shims)
   }
 
   shims
@@ -138,17 +135,19 @@ fn centered_set(
 
   thickest = choose.thickest_set(tallies, allowed, catalog, limit)
   thinnest = thinnest_set(tallies, allowed, catalog, thickest.size)
+
+  // The thinnest set is one of those that tie, so it's no thicker at any place.
   prove ties_with(tallies, allowed, catalog, thickest, thinnest)
   sorted = catalog.sorted()
   var options = List<[Thickness]>()
   for place in 0..thickest.size {
+    // Each place so far has just the catalog's shims between the two sets'.
     invariant options.size == place
     invariant every done in 0..place {
       is_between(catalog, thinnest[done], thickest[done], options[done])
     }
 
     shims = between(sorted, thinnest[place], thickest[place])
-    prove is_between(catalog, thinnest[place], thickest[place], shims)
     options.push(shims)
   }
 

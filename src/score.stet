@@ -42,7 +42,6 @@ pub fn Scores.new(tallies: [Tally], allowed: Allowed) -> Scores {
   var totals: List<Totals> = [sums]
   for at, tally in tallies {
     invariant totals.size == at + 1 and are_totals(tallies[..at], allowed, sums)
-    invariant every done, each in totals { are_totals(tallies[..done], allowed, each) }
 
     if not allowed.has(tally.gap) {
       count = tally.count.to_integer()

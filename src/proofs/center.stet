@@ -128,15 +128,7 @@ proof fn last_tails(scores: Scores, options: [[Thickness]], tails: [Tail]) {
   prove every at in 0..tails.size {
     is_tail(scores, options, tails[at], path(options, [], at))
   } by {
-    prove path(options, [], at) == [options[0][at]]
     scores.split_off_thinnest([options[0][at]])
-    prove every other: List<Thickness> {
-      if is_pick(options, other) and other[0] == tails[at].shim {
-        beats(scores, [options[0][at]], other)
-      }
-    } by {
-      prove other == [options[0][at]]
-    }
   }
 }
 
@@ -159,10 +151,7 @@ proof fn follower_is_best(
   }
 
   if options[0].find(other[0]) is some(at) {
-    prove is_tail(scores, options, tails[best], path(options, followers, best))
     prove is_tail(scores, options, tails[at], path(options, followers, at))
-    prove beats(scores, path(options, followers, at), other)
-    prove if tails[best].shim == other[0] { beats(scores, path(options, followers, best), other) }
   }
 }
 
@@ -183,16 +172,11 @@ proof fn longer_tail(
 
   rest = path(options[1..], followers, best)
   shims = [tail.shim] + rest
-  prove is_tail(scores, options[1..], shorter[best], rest)
-  prove shims[1..] == rest
-  prove is_pick(options, shims)
   scores.split_off_thinnest(shims)
   prove every other: List<Thickness> {
     if is_pick(options, other) and other[0] == tail.shim { beats(scores, shims, other) }
   } by {
-    prove is_pick(options[1..], other[1..])
     follower_is_best(scores, options[1..], followers, shorter, tail.shim, best, other[1..])
-    scores.split_off_thinnest(other)
   }
 }
 
@@ -214,7 +198,5 @@ proof fn longer_tails(
     is_tail(scores, options, tails[at], path(options, followers + [found], at))
   } by {
     longer_tail(scores, options, followers, shorter, found[at], tails[at])
-    prove path(options, followers + [found], at)
-      == [tails[at].shim] + path(options[1..], followers, found[at])
   }
 }

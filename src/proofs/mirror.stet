@@ -33,8 +33,6 @@ proof fn mirror_loses_the_same(
   if tallies.size > 0 {
     last = tallies.size - 1
     mirror_loses_the_same(tallies[..last], allowed, mirrored[1..], limits, shims)
-    prove fit.is_unfixable(limits, mirrored[0].gap, flipped(shims))
-      == fit.is_unfixable(allowed, tallies[last].gap, shims)
   }
 }
 
@@ -52,8 +50,4 @@ proof fn mirror_image(
   claim fit.shims_ascend(flipped(shims)) == fit.shims_ascend(shims)
 
   mirror_loses_the_same(tallies, allowed, mirrored, limits, shims)
-}
-
-proof fn flipping_reverses_order(thick: [Int], thin: [Int]) {
-  claim if is_no_thicker(flipped(thick), flipped(thin)) { is_no_thicker(thin, thick) }
 }

@@ -32,10 +32,6 @@ proof fn bounds_give_options(
   require are_between(catalog, thinnest, thickest, options)
   require is_from(catalog, thickest), fit.shims_ascend(thickest)
   claim center.are_options(options)
-
-  prove every place in 0..options.size {
-    options[place].size > 0 and options[place][options[place].size - 1] == thickest[place]
-  }
 }
 
 proof fn best_pick_is_best(
@@ -80,8 +76,6 @@ proof fn best_pick_is_best(
       centers_better(tallies, allowed, shims, other)
     }
   } by {
-    prove ties_with(tallies, allowed, catalog, thickest, other)
-    prove center.is_pick(options, other)
     scores.rank_sets(shims, other)
   }
 }

@@ -63,21 +63,6 @@ spec fn best_at(tally: Tally, allowed: Allowed, bonus: Int, shims: [Thickness]) 
   max(score_at(tally, allowed, bonus, first), best_at(tally, allowed, bonus, shims[1..]))
 }
 
-// A shim that leaves a larger margin scores at least as much.
-proof fn more_margin_scores_more(
-  tally: Tally,
-  allowed: Allowed,
-  bonus: Int,
-  worse: Int,
-  better: Int,
-) {
-  require bonus >= 0
-  claim score_at(tally, allowed, bonus, worse) >= 0 and score_at(tally, allowed, bonus, better) >= 0
-  claim if margin(allowed, tally.gap - worse) <= margin(allowed, tally.gap - better) {
-    score_at(tally, allowed, bonus, worse) <= score_at(tally, allowed, bonus, better)
-  }
-}
-
 proof fn lower_has_less_margin(tally: Tally, allowed: Allowed, bonus: Int, thin: Int, thick: Int) {
   require bonus >= 0, thin <= thick
   claim lower_at(tally, allowed, bonus, thin, thick)
@@ -90,9 +75,6 @@ proof fn lower_has_less_margin(tally: Tally, allowed: Allowed, bonus: Int, thin:
     } else {
       0
     }
-
-  more_margin_scores_more(tally, allowed, bonus, thin, thick)
-  more_margin_scores_more(tally, allowed, bonus, thick, thin)
 }
 
 proof fn totals_scale(tallies: [Tally], allowed: Allowed, widest: Int, factor: Int) {
@@ -151,9 +133,6 @@ proof fn score_has_one_peak(
   claim 0
     <= lower_at(tally, allowed, bonus, thin, thick)
     <= score_at(tally, allowed, bonus, between)
-
-  more_margin_scores_more(tally, allowed, bonus, thin, between)
-  more_margin_scores_more(tally, allowed, bonus, thick, between)
 }
 
 // Pairing four shims in order overlaps no more than pairing the outer two and the inner two.
@@ -163,7 +142,6 @@ pub proof fn Scores.nesting_overlaps_more(self, first: Int, second: Int, third: 
     <= @shared(first, fourth) + @shared(second, third)
 
   bonus = @bonus.value()
-  prove bonus >= 0
   prove every tally in @tallies {
     lower_at(tally, @allowed, bonus, first, third)
         + lower_at(tally, @allowed, bonus, second, fourth)
@@ -171,19 +149,10 @@ pub proof fn Scores.nesting_overlaps_more(self, first: Int, second: Int, third: 
         + lower_at(tally, @allowed, bonus, second, third)
   } by {
     score_has_one_peak(tally, @allowed, bonus, first, second, third)
-    score_has_one_peak(tally, @allowed, bonus, first, second, fourth)
-    score_has_one_peak(tally, @allowed, bonus, first, third, fourth)
-    score_has_one_peak(tally, @allowed, bonus, second, third, fourth)
   }
 }
 
-pub proof fn Scores.zero_overlaps_nothing(self, shim: Int) {
-  claim @shared(0, shim) == 0
-
-  prove every tally in @tallies { lower_at(tally, @allowed, @bonus.value(), 0, shim) == 0 } by {
-    more_margin_scores_more(tally, @allowed, @bonus.value(), 0, shim)
-  }
-}
+pub proof fn Scores.zero_overlaps_nothing(self, shim: Int) { claim @shared(0, shim) == 0 }
 
 // A set scores what its thinnest shim and the rest do, less that shim's overlap with the next.
 pub proof fn Scores.split_off_thinnest(self, shims: [Thickness]) {
@@ -199,20 +168,6 @@ pub proof fn Scores.split_off_thinnest(self, shims: [Thickness]) {
       best_at(tally, @allowed, bonus, shims) + lower_at(tally, @allowed, bonus, shims[0], shims[1])
         == lower_at(tally, @allowed, bonus, shims[0], shims[0])
           + best_at(tally, @allowed, bonus, shims[1..])
-    } by {
-      prove every later in shims[1..] {
-        0
-          <= lower_at(tally, @allowed, bonus, shims[0], later)
-          <= score_at(tally, @allowed, bonus, shims[1])
-      } by {
-        score_has_one_peak(tally, @allowed, bonus, shims[0], shims[1], later)
-      }
-    }
-  } else {
-    prove every tally in @tallies {
-      best_at(tally, @allowed, bonus, shims) == lower_at(tally, @allowed, bonus, shims[0], shims[0])
-    } by {
-      more_margin_scores_more(tally, @allowed, bonus, shims[0], shims[0])
     }
   }
 }
@@ -234,13 +189,7 @@ proof fn score_and_distance_at(tally: Tally, allowed: Allowed, bonus: Int, shims
   if fit.outcome(tally.gap, allowed, shims, :centered) is :shim(chosen) {
     prove every shim in shims {
       0 <= score_at(tally, allowed, bonus, shim) <= score_at(tally, allowed, bonus, chosen)
-    } by {
-      more_margin_scores_more(tally, allowed, bonus, shim, chosen)
     }
-
-    prove best_at(tally, allowed, bonus, shims) == score_at(tally, allowed, bonus, chosen)
-  } else {
-    prove best_at(tally, allowed, bonus, shims) == 0
   }
 }
 
