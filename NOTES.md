@@ -13,6 +13,9 @@ None.
 7. The preference never changes how many assemblies are fixed, or how many thicknesses are stocked.
 8. No equally good set of that size suits my preference better than the one that I'm told to stock.
 9. The Pieces of all the rows multiply to exactly the total of combinations.
+10. With Shelf plus Buy in hand, the chances of running out of each stocked thickness add up to no more than the risk that I accepted.
+11. I never buy a pack too many: with one fewer, that thickness's chance of running out would be above its share.
+12. Ordering, the shelf and the pack size never change the rest of the report.
 
 ## Other rules
 - Both ends of the allowed gap are allowed.
@@ -26,9 +29,17 @@ None.
 - The table of parts is printed with or without `--summary`, and has a row for each `add` or `subtract` line, in the file's order. Pieces is the exact sum of the part's counts. Smallest and Largest ignore sizes whose count is 0.
 - A part's name is the rest of its line, even if that ends in numbers, as in `add Ring 12 9`. It's shown with one space between its words and no comment, and a control character in it is escaped as in an error message.
 - Odds and demand are rounded half up, each by itself, so a column may not add up in its last digit. A figure is never rounded to 0 or to the whole: it gets a sign, as in `<0.0001%` or `>99.9999%`.
-- A design needs at least one part and a catalog, and exactly one each of `gap`, `stock` and `prefer`, in any order. A part's sizes have to follow it with no setting in between.
+- A design needs at least one part and a catalog, and exactly one each of `gap`, `stock` and `prefer`, in any order. It may have one `pack` and any number of `shelf` lines, which are checked even without `--order`. A part's sizes have to follow it with no setting in between.
 - A line ends at LF, CR LF or CR, or at any other of Unicode's line endings (VT, FF, NEL, LS and PS), and a file may mix them. Each counts toward the line number in a message. A comment needn't be UTF-8.
 - A size may be listed twice, and its counts add up. A count may be 0, but each part needs at least one piece. A repeated catalog thickness counts once.
 - Parts may share a name. To use a part twice in the stack, list it twice, and each is picked independently.
-- Sizes can't be negative, and a shim is at least 1 micron thick. Each number in a design has to fit in a signed 64-bit integer, and may have a plus sign or leading zeros. The number of combinations has no limit.
+- Sizes can't be negative, and a shim is at least 1 micron thick. Each number in a design has to fit in a signed 64-bit integer, and may have a plus sign or leading zeros. The number of combinations has no limit, and a thickness's `shelf` counts may add up past 64 bits.
 - Unfixable assemblies are a result and not an error, so the exit code is still 0.
+- `--order PERCENT` is above 0 and at most 100. It's digits, optionally with a point and one or two more, and may have leading zeros but no sign. Any other value is a bad option, and so is a batch above 10,000 with `--order`. Both are refused before the design is read.
+- For an order, each assembly is drawn independently, and calls only for the shim that it's credited to, even if another would fit. One that's unfixable or needs no shim calls for none.
+- The accepted risk, 100 less PERCENT, is shared equally among the thicknesses actually stocked, even those whose shelf already covers the whole batch. For each:
+  - Need is the fewest pieces, which may be 0, such that the chance of the batch calling for more is at most that share. The comparison is exact, and a chance equal to the share is acceptable.
+  - Buy is the fewest pieces, in whole packs, that bring Shelf up to at least Need.
+  - Risk is the chance that the batch calls for more than Shelf plus Buy, rounded like the other odds.
+- The order follows the rest of the report, with or without `--summary`. Its counts have thousands commas, including the batch and the pack size, and its thicknesses don't. If nothing is stocked, `Nothing to order.` replaces its table.
+- The order's last line lists, thinnest first, each unstocked thickness with at least one piece on the shelf. It's left out if there's none.
