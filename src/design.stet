@@ -5,23 +5,34 @@ import ./stack { Direction, Measurement, Microns, Part }
 // The most thicknesses that the shop will stock.
 pub type Stock = Int where it >= 0
 
+// How many shims are sold together.
+pub type Pack = Int where it >= 1
+
+// How many shims of one thickness the shop already has. It's wider than a count in the design, so
+// that adding those up can't overflow.
+pub type Shelved = i128 where it >= 0
+
 pub data Design {
   parts: List<Part>,
   allowed: Allowed,
   catalog: List<Thickness>,
   stock: Stock,
   preference: Preference,
+  shelf: Map<Thickness, Shelved>,
+  pack: Pack,
 }
 
 pub table Problem   | message: Str {
   not_utf8          | "this isn't UTF-8 text"
-  unknown_line      | "expected gap, catalog, stock, prefer, add, subtract, or a size and its count"
+  unknown_line      | "expected gap, catalog, stock, prefer, shelf, pack, add, subtract, or a size and its count"
   too_large         | "a number doesn't fit in 64 bits"
   bad_gap           | "expected `gap LOW HIGH`, in whole microns"
   backward_gap      | "the gap's low limit is above its high limit"
   bad_catalog       | "expected `catalog THICKNESS...`, in whole microns of 1 or more"
   bad_stock         | "expected `stock COUNT`, a whole number of 0 or more"
   bad_preference    | "expected `prefer thinnest`, `prefer thickest` or `prefer centered`"
+  bad_shelf         | "expected `shelf THICKNESS COUNT`, whole microns of 1 or more and a count of 0 or more"
+  bad_pack          | "expected `pack COUNT`, a whole number of 1 or more"
   repeated_setting  | "this setting was already given"
   unnamed_part      | "a part needs a name"
   bad_measurement   | "expected `SIZE COUNT`, two whole numbers of 0 or more"
@@ -45,6 +56,8 @@ type Draft {
   catalog: List<Thickness> = [],
   stock: Stock? = none,
   preference: Preference? = none,
+  shelf: Map<Thickness, Shelved> = Map(),
+  pack: Pack? = none,
 }
 
 type DraftPart { line: Int, part: Part }
@@ -112,8 +125,16 @@ fn Draft.read_setting(edit self, name: Str, values: [Str]) {
     "catalog" => @catalog.append(parse_catalog(values))
     "stock" => set_once(edit @stock, parse_stock(values))
     "prefer" => set_once(edit @preference, parse_preference(values))
+    "shelf" => @read_shelf(values)
+    "pack" => set_once(edit @pack, parse_pack(values))
     else => fail Problem.unknown_line
   }
+}
+
+fn Draft.read_shelf(edit self, values: [Str]) {
+  [thickness, count] = numbers(values, :bad_shelf) else fail Problem.bad_shelf
+  if thickness < 1 or count < 0 { fail Problem.bad_shelf }
+  @shelf.get_or_insert(thickness, 0) += count
 }
 
 fn set_once<T>(edit setting: T?, take value: T) {
@@ -142,6 +163,11 @@ fn parse_preference(values: [Str]) -> Preference {
   Preference.from_name(name) else fail Problem.bad_preference
 }
 
+fn parse_pack(values: [Str]) -> Pack {
+  [count] = numbers(values, :bad_pack) else fail Problem.bad_pack
+  Pack.of(count) else fail Problem.bad_pack
+}
+
 // Fails with `malformed` if a word isn't a whole number.
 fn numbers(words: [Str], malformed: Problem) -> List<Int> {
   words.map(word => {
@@ -161,7 +187,15 @@ fn Draft.finish(self) -> Design {
   if @catalog.is_empty() { fail missing(:no_catalog) }
   stock = @stock else fail missing(:no_stock)
   preference = @preference else fail missing(:no_preference)
-  Design { parts: @parts.map(each => each.part), allowed, catalog: @catalog, stock, preference }
+  Design {
+    parts: @parts.map(each => each.part),
+    allowed,
+    catalog: @catalog,
+    stock,
+    preference,
+    shelf: @shelf,
+    pack: @pack else 1,
+  }
 }
 
 fn missing(problem: Problem) -> Invalid { Invalid { line: none, problem } }

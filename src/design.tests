@@ -3,7 +3,8 @@ import sim
 const valid = "gap -5 10\ncatalog 30 20\nstock 2\nprefer centered\nadd Front housing\n100 3\n"
 
 test "reads every kind of line" {
-  expect parse(valid + "catalog 25\nsubtract Shaft\n  90 1\n  91 0\n  90 2") == Design {
+  more = "catalog 25\nshelf 7 4\npack 10\nsubtract Shaft\n  90 1\n  91 0\n  90 2"
+  expect parse(valid + more) == Design {
     parts: [
       Part {
         name: "Front housing",
@@ -20,7 +21,20 @@ test "reads every kind of line" {
     catalog: [30, 20, 25],
     stock: 2,
     preference: :centered,
+    shelf: Map.of_pairs([(7, 4)]),
+    pack: 10,
   }
+}
+
+test "the shelf is empty and shims are sold singly, unless the design says otherwise" {
+  expect parse(valid).shelf.is_empty()
+  expect parse(valid).pack == 1
+}
+
+test "the shelf's counts for one thickness add up, even past 64 bits" {
+  shelves = "shelf 20 7\nshelf 30 0\nshelf 20 5\n" + "shelf 9 {Int.max_value()}\n".repeat(3)
+  expect parse(valid + shelves).shelf
+    == Map.of_pairs([(20, 12), (30, 0), (9, 27_670_116_110_564_327_421)])
 }
 
 test "comments, blank lines, tabs, CR LF and a byte-order mark change nothing" {
@@ -72,6 +86,8 @@ test "a design reads back as it was written, wherever its settings are and howev
   catalog: Catalog,
   stock: Stock,
   preference: Preference,
+  shelved: (Thickness, Size),
+  pack: Pack,
 ) {
   parts =
     measured.map(((direction, measurements)) => Part { name: "Ring 2", direction, measurements })
@@ -85,10 +101,14 @@ test "a design reads back as it was written, wherever its settings are and howev
     "catalog {catalog.map(shim => "{shim}").join(" ")}",
     "stock {stock}",
     "prefer {preference.name}",
+    "shelf {shelved.0} {shelved.1}",
+    "pack {pack}",
   ]
   for setting in settings { blocks.insert(Sim.below(blocks.size + 1), setting) }
   written = blocks.join("\n")
-  expected = Design { parts, allowed, catalog, stock, preference }
+  var shelf = Map<Thickness, Shelved>()
+  shelf[shelved.0] = shelved.1
+  expected = Design { parts, allowed, catalog, stock, preference, shelf, pack }
   expect parse(written) == expected
   expect parse(laid_out(written.lines())) == expected
 }
@@ -111,6 +131,15 @@ test "a bad line is refused, with its number" {
     ("stock -1", :bad_stock),
     ("stock 1 2", :bad_stock),
     ("prefer cheapest", :bad_preference),
+    ("shelf 20", :bad_shelf),
+    ("shelf 20 1 1", :bad_shelf),
+    ("shelf 0 1", :bad_shelf),
+    ("shelf 20 -1", :bad_shelf),
+    ("shelf 20 1.5", :bad_shelf),
+    ("shelf 20 9223372036854775808", :too_large),
+    ("pack", :bad_pack),
+    ("pack 0", :bad_pack),
+    ("pack 1 2", :bad_pack),
     ("gap 1 2", :repeated_setting),
     ("stock 2", :repeated_setting),
     ("prefer thinnest", :repeated_setting),
@@ -129,6 +158,7 @@ test "a bad line is refused, with its number" {
   ]
   for (text, problem) in cases { expect refusal(valid + text) == Invalid { line: 7, problem } }
   expect refusal(concat([valid, [u8(0xff)]])) == Invalid { line: 7, problem: :not_utf8 }
+  expect refusal(valid + "pack 1\npack 1") == Invalid { line: 8, problem: :repeated_setting }
 }
 
 test "a size outside a part is refused" {
@@ -138,7 +168,7 @@ test "a size outside a part is refused" {
 }
 
 test "any setting ends the part above it" {
-  setting = each("gap 1 2", "catalog 5", "stock 1", "prefer thinnest")
+  setting = each("gap 1 2", "catalog 5", "stock 1", "prefer thinnest", "shelf 5 1", "pack 2")
   expect refusal("add Ring\n1 1\n{setting}\n2 1")
     == Invalid { line: 4, problem: :stray_measurement }
 }
