@@ -107,3 +107,21 @@ pub fn figure(count: Int, total: Int, whole: Int, places: Size) -> Text {
 
   "{sign}{grouped(units / scale)}.{Int(units % scale).zero_pad(places)}"
 }
+
+// Of the `total` to the power `batch` equally likely batches, how many call for a shim more than
+// `pieces` times, if `count` of the combinations call for it. It builds the batch an assembly at a
+// time.
+pub fn batches_running_out(count: Int, total: Int, batch: Int, pieces: Int) -> Int {
+  var by_calls: List<Int> = [1]
+  for _ in 0..batch {
+    var next = List.filled(by_calls.size + 1, 0)
+    for calls, ways in by_calls {
+      next[calls] += ways * (total - count)
+      next[calls + 1] += ways * count
+    }
+
+    by_calls = next
+  }
+
+  by_calls.last_items(max(batch - pieces, 0)).sum()
+}
