@@ -12,6 +12,8 @@ part proofs/plan
 // `pieces` has a count for each of the design's parts.
 pub data Plan { pieces: List<Nat>, tallies: List<Tally>, shims: List<Thickness>, credited: Demand }
 
+pub fn Plan.all_combinations(self) -> Nat { @credited.fixed().add(@credited.unfixable) }
+
 pub fn plan_for(given: Design) -> Plan {
   // Each gap has its exact count, and none is left out or listed twice.
   claim every tally in result.tallies { tally.count.value() == stack.ways(given.parts, tally.gap) }

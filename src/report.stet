@@ -43,13 +43,9 @@ table describe(preference: Preference) -> Str {
   :centered => "the one that best centers the gap"
 }
 
-fn all_combinations(planned: Plan) -> Nat {
-  planned.credited.fixed().add(planned.credited.unfixable)
-}
-
 // Each gap that the parts can give, with its odds and what becomes of it.
 pub fn gap_table(given: Design, planned: Plan) -> Text {
-  total = all_combinations(planned)
+  total = planned.all_combinations()
   var rows: List<List<Text>> = [["Gap", "Combinations", "Odds", "Outcome"]]
   for tally in planned.tallies {
     outcome = fit.outcome(tally.gap, given.allowed, planned.shims, given.preference)
@@ -93,7 +89,7 @@ pub fn summary(given: Design, planned: Plan, batch: Batch) -> Text {
 
 fn demand_table(planned: Plan, batch: Batch) -> Text {
   credited = planned.credited
-  total = all_combinations(planned)
+  total = planned.all_combinations()
   var counts = planned.shims.map(shim => (label(:shim(shim)), credited.count(:shim(shim))))
   counts.push((label(:needs_no_shim), credited.needs_no_shim))
   counts.push(("all fixed", credited.fixed()))
