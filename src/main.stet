@@ -1,12 +1,14 @@
 // shims [OPTIONS] FILE
 //
-// Reads a design, and prints the odds of each gap and the shims to stock.
+// Reads a design, and prints the odds of each gap, the shims to stock, and how many to order.
 import cli
 import io
 import system
 import ./design
+import ./order
 import ./plan
 import ./report
+import ./shortage
 
 // Counts the part combinations for each gap, and picks the shims that rescue the most assemblies.
 data Options {
@@ -14,9 +16,10 @@ data Options {
   batch: report.Batch = 1000,  // give the expected demand for N assemblies
   stock: design.Stock?,        // stock at most N thicknesses, whatever the design says
   summary: Bool,               // leave out the table of gaps
-}
+  order: order.Confidence?,    // say what to buy, to be PERCENT sure that the batch won't run out
+} where order is none or batch <= shortage.max_batch, "--batch can't be above 10,000 with --order"
 
-Options is cli.Cli { file as "FILE" }
+Options is cli.Cli { file as "FILE", order as "--order PERCENT" }
 
 const invalid_design: u8 = 1
 const unreadable_input: u8 = 2
@@ -44,6 +47,9 @@ fn main() -> u8 {
     if not options.summary { print(report.gap_table(given, planned) + "\n") }
     print(report.part_table(given, planned) + "\n")
     print(report.summary(given, planned, options.batch))
+    if options.order is some(confidence) {
+      print("\n" + report.order_table(order.order_for(given, planned, options.batch, confidence)))
+    }
   }) catch e {
     return report_error(lost_output, "the output is incomplete: {e}")
   }

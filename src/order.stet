@@ -12,6 +12,22 @@ const certain = 10_000
 // How sure the buyer wants to be of running out of nothing, in hundredths of a percent.
 pub data Confidence { hundredths: Int } where 1 <= hundredths <= certain
 
+pub Confidence is Shown {
+  fn text(self) -> Text { "{@hundredths / 100}.{(@hundredths % 100).zero_pad(2)}" }
+}
+
+pub Confidence is FromText {
+  misfit = "must be above 0 and at most 100, with up to two decimals, as in 95 or 99.5"
+
+  fn read(text: Str) -> Confidence? {
+    (whole, after_point) = text.cut('.')
+    decimals = after_point else "0"
+    if whole.is_empty() or not 1 <= decimals.size <= 2 { return none }
+    hundredths = try "{whole}{decimals.pad_end(2, '0')}".parse_digits(10)
+    if 1 <= hundredths <= certain { Confidence { hundredths } } else { none }
+  }
+}
+
 // A risk is rounded to millionths, which is four places of a percent.
 pub const risk_units = 1_000_000
 

@@ -53,3 +53,29 @@ test "the risk counts all the pieces in hand, and is none only with a whole batc
 test "unstocked thicknesses are listed thinnest first, if there are any pieces" {
   expect ordered("shelf 30 1\nshelf 20 1\nshelf 7 0\nshelf 5 2", 1, 1).unstocked == [5, 30]
 }
+
+test "a percent is digits, optionally with a point and one or two more" {
+  for (text, shown) in [
+    ("95", "95.00"),
+    ("99.5", "99.50"),
+    ("99.05", "99.05"),
+    ("0.01", "0.01"),
+    ("100.00", "100.00"),
+    ("0000000000000000000000007", "7.00"),
+  ] {
+    expect Confidence.read(text)?.text() == shown
+  }
+}
+
+test "any other percent is refused" {
+  out_of_range = ["0", "0.00", "100.01", "101", "18446744073709551711"]
+  malformed = [
+    "", ".", ".5", "95.", "95.000", "9.5.", "+95", "-5", "9.-5", " 95", "95%", "1e1", "9.é",
+  ]
+  for text in out_of_range { expect Confidence.read(text) is none }
+  for text in malformed { expect Confidence.read(text) is none }
+}
+
+test "a percent reads back as it's shown" (confidence: Confidence) {
+  expect Confidence.read(confidence.text()) == confidence
+}

@@ -4,8 +4,9 @@ import system
 import unicode
 import ./design { Design }
 import ./fit { Outcome, Preference }
+import ./order { Order }
 import ./plan { Plan }
-import ./rounding
+import ./rounding { Figure }
 
 // A number of assemblies to be built.
 pub type Batch = Int where it >= 1
@@ -14,7 +15,11 @@ pub type Batch = Int where it >= 1
 // whole, so that a rare assembly never looks impossible.
 fn portion(count: Nat, total: Nat, whole: Int, places: Size) -> Text {
   all_units = Nat.from_u64(u64(whole)).mul(Nat.from_u64(10).pow(places))
-  match rounding.share(count, total, all_units) {
+  written(rounding.share(count, total, all_units), places)
+}
+
+fn written(figure: Figure, places: Size) -> Text {
+  match figure {
     :nearest(units) => decimal(units, places)
     :less_than(units) => "<{decimal(units, places)}"
     :more_than(units) => ">{decimal(units, places)}"
@@ -105,4 +110,32 @@ fn demand_table(planned: Plan, batch: Batch) -> Text {
   }
 
   unicode.format_table(rows, [:left, :right, :right, :right])
+}
+
+// What to buy for a batch, and what's on the shelf that the plan won't use.
+pub fn order_table(ordered: Order) -> Text {
+  var rows: List<List<Text>> = [["Shim", "Need", "Shelf", "Buy", "Risk"]]
+  for row in ordered.rows {
+    rows.push([
+      "{row.shim}",
+      row.need.with_commas(),
+      row.shelf.text().with_commas(),
+      row.buy.with_commas(),
+      written(row.risk, 4) + "%",
+    ])
+  }
+
+  var text = "Order for a batch of {ordered.batch.with_commas()}, {ordered.confidence}% sure, "
+  text += "in packs of {ordered.pack.with_commas()}:\n"
+  text += if ordered.rows.is_empty() {
+    "Nothing to order.\n"
+  } else {
+    unicode.format_table(rows, [:right, :right, :right, :right, :right])
+  }
+
+  if not ordered.unstocked.is_empty() {
+    text += "On the shelf but not stocked: {ordered.unstocked.map(shim => "{shim}").join(" ")}\n"
+  }
+
+  text
 }
