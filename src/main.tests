@@ -398,15 +398,17 @@ test "every printed word and figure matches the model" (
   compare_with_model(parts, shop, preference, batch)
 }
 
-// A generated design seldom has a gap that two stocked shims fit, so the preference seldom shows.
-test "both tables match the model where shims overlap" with scenarios {
-  // These give every gap from 0 to 15.
-  parts = [
+fn every_gap_to_15() -> List<model.SmallPart> {
+  [
     model.SmallPart { adds: true, sizes: [(0, 1), (4, 2), (8, 3), (12, 1)] },
     model.SmallPart { adds: true, sizes: [(0, 2), (1, 1), (2, 3), (3, 1)] },
   ]
+}
+
+// A generated design seldom has a gap that two stocked shims fit, so the preference seldom shows.
+test "both tables match the model where shims overlap" with scenarios {
   shop = model.Shop { low: -1, width: each(3..=5), catalog: [4, 7, 10, 13], stock: each(3, 4) }
-  compare_with_model(parts, shop, each(fit.Preference.all), 1000)
+  compare_with_model(every_gap_to_15(), shop, each(fit.Preference.all), 1000)
 }
 
 fn compare_with_model(
@@ -419,6 +421,55 @@ fn compare_with_model(
     printed = run_command("- --batch {batch}", input: design_text(parts, shop, preference.name))
     expect printed.exit_code == 0
     expect unpadded_lines(printed.stdout) == model_lines(parts, shop, preference.name, batch)
+  })
+}
+
+test "every word and figure of an order matches the model" (
+  parts: model.SmallStack,
+  shop: model.Shop,
+  preference: fit.Preference,
+  buyer: model.Buyer,
+) with scenarios {
+  compare_order_with_model(parts, shop, preference, buyer)
+}
+
+// A generated design seldom stocks several shims, or has the same ones on its shelf.
+test "an order matches the model where shims overlap" (
+  preference: fit.Preference,
+  buyer: model.Buyer,
+) with scenarios {
+  shop = model.Shop { low: -1, width: 4, catalog: [4, 7, 10, 13], stock: 3 }
+  compare_order_with_model(every_gap_to_15(), shop, preference, buyer)
+}
+
+fn compare_order_with_model(
+  parts: [model.SmallPart],
+  shop: model.Shop,
+  preference: fit.Preference,
+  buyer: model.Buyer,
+) {
+  gaps = model.assemblies(parts)
+  stocked = shop.best_set(gaps, preference.name)
+  percent = model.figure(buyer.sure, 10_000, 100, 2)
+  var lines: List<Text> = [
+    "Order for a batch of {buyer.batch}, {percent}% sure, in packs of {buyer.pack}:",
+    if stocked.is_empty() { "Nothing to order." } else { "Shim Need Shelf Buy Risk" },
+  ]
+  for shim in stocked {
+    count = gaps.count(gap => shop.shim_for(gap, stocked, preference.name) == shim)
+    lines.push(buyer.row(shim, count, gaps.size, stocked.size))
+  }
+
+  var unstocked = "", supplies = "pack {buyer.pack}\n"
+  for shim in 1..=20 {
+    if buyer.has(shim) > 0 and not stocked.has(shim) { unstocked += " {shim}" }
+  }
+
+  if unstocked != "" { lines.push("On the shelf but not stocked:{unstocked}") }
+  for (shim, count) in buyer.shelf { supplies += "shelf {shim} {count}\n" }
+  given = design_text(parts, shop, preference.name)
+  with_tool(() => {
+    expect unpadded_lines(order_text(given, supplies, "--batch {buyer.batch}", percent)) == lines
   })
 }
 

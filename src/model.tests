@@ -125,3 +125,34 @@ pub fn batches_running_out(count: Int, total: Int, batch: Int, pieces: Int) -> I
 
   by_calls.last_items(max(batch - pieces, 0)).sum()
 }
+
+// The largest stack has 12^3 combinations, and its batches have to be counted in an Int.
+pub type SmallBatch = Int where 1 <= it <= 5
+pub type SmallPack = Int where 1 <= it <= 3
+pub type Hundredths = Int where 1 <= it <= 10_000
+
+// `sure` is in hundredths of a percent, and `shelf` has a thickness and a count for each line.
+pub data Buyer {
+  batch: SmallBatch,
+  sure: Hundredths,
+  shelf: List<(SmallShim, UpToFive)>,
+  pack: SmallPack,
+}
+
+pub fn Buyer.has(self, shim: Int) -> Int {
+  @shelf.sum(((thickness, count)) => if thickness == shim { count } else { 0 })
+}
+
+// The row for one of `stocked` shims, which `count` of the `total` combinations are credited to.
+pub fn Buyer.row(self, shim: Int, count: Int, total: Int, stocked: Int) -> Text {
+  batches = total.pow(@batch)
+  var need = 0, buy = 0
+  while i128(batches_running_out(count, total, @batch, need)) * stocked * 10_000
+      > i128(batches) * (10_000 - @sure) {
+    need += 1
+  }
+
+  while @has(shim) + buy < need { buy += @pack }
+  risk = figure(batches_running_out(count, total, @batch, @has(shim) + buy), batches, 100, 4)
+  "{shim} {need} {grouped(@has(shim))} {buy} {risk}%"
+}
