@@ -50,6 +50,27 @@ expect_equal "$(shims_for '0 1000' thickest)" "$(seq -s ' ' 1530 1001 6535)"
 expect_equal "$(shims_for '0 1000' thinnest)" "$(seq -s ' ' 1465 1001 6470)"
 expect_equal "$(shims_for '0 1000' centered)" '1530 2531 3532 4468 5469 6470'
 
+# Prints the order's row for this thickness.
+order_of() { sed -n "/^Order for/,\$s/^ *$1  *//p" out | tr -s ' '; }
+
+# The orders were worked out apart from the program, in exact fractions.
+"$PROGRAM" large --summary --order 95 > out
+expect_equal "$(order_of 4125)" '20 0 20 0.0801%'
+expect_equal "$(order_of 4400)" '34 0 34 0.0925%'
+expect_equal "$(order_of 4664)" '20 0 20 0.0856%'
+
+# Ten parts of 60 pieces, with the largest batch.
+awk 'BEGIN {
+  print "gap 0 100\nstock 3\nprefer thinnest\ncatalog 1100 1200 1300\nshelf 1200 9000\npack 25"
+  for (part = 0; part < 10; part++) {
+    print "add part", part
+    for (size = 100; size < 160; size++) print size, 1
+  }
+}' | "$PROGRAM" - --summary --batch 10000 --order 99.5 > out
+expect_equal "$(order_of 1100)" '482 0 500 0.0066%'
+expect_equal "$(order_of 1200)" '5,118 9,000 0 <0.0001%'
+expect_equal "$(order_of 1300)" '4,486 0 4,500 0.0623%'
+
 max=9223372036854775807
 cat > extreme <<END
 gap -9223372036854775808 $max
