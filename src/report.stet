@@ -139,3 +139,14 @@ pub fn order_table(ordered: Order) -> Text {
 
   text
 }
+
+// The shelf and the pack size never change the plan, or any of the report but the order.
+pub proof fn supplies_only_change_the_order(one: Design, other: Design, batch: Batch) {
+  require identical(other, Design { ..one, shelf: other.shelf, pack: other.pack })
+  claim if plan.plan_for(one) returns first and plan.plan_for(other) returns second {
+    identical(first, second)
+      and gap_table(one, first) == gap_table(other, second)
+      and part_table(one, first) == part_table(other, second)
+      and summary(one, first, batch) == summary(other, second, batch)
+  }
+}
