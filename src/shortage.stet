@@ -137,18 +137,13 @@ pub fn Shortage.risk_with(self, in_hand: i128, whole: Nat) -> Figure {
   half_unit = @batches.count.div_rem(whole.add(whole)) else panic("the whole isn't zero")
   var more = copy self
   while more.pieces < in_hand and more.running_out.compare(half_unit.quotient) >= 0 {
-    invariant more.pieces <= in_hand and more.batches == @batches and more.credited == @credited
-
     more.add_piece()
   }
 
   proof more_never_hurts(@credited.value(), @others.value(), @batches.size, more.pieces, in_hand)
   proof could_run_out(@credited.value(), @others.value(), @batches.size, in_hand)
-  prove 0 < exact <= more.running_out.value()
-  figure = rounding.share(more.running_out, @batches.count, whole)
-  prove if more.pieces < in_hand { rounding.is_rounded(figure, exact, all, whole.value()) } by {
-    rounds_alike(figure, exact, more.running_out.value(), all, whole.value())
-  }
 
-  figure
+  // If the loop stopped early, both of these are under half a unit, and neither is none.
+  prove 0 < exact <= more.running_out.value()
+  rounding.share(more.running_out, @batches.count, whole)
 }

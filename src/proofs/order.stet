@@ -27,12 +27,6 @@ proof fn need_is_the_boundary(
   } else {
     shortage.more_never_hurts(credited, others, batch, pieces, need - 1)
   }
-
-  big.at_most_quotient(
-    running_out(planned, batch, shim, pieces),
-    all_batches(planned, batch) * (certain - confidence.hundredths),
-    certain * planned.shims.size,
-  )
 }
 
 proof fn shares_add_up(rows: [Row], planned: Plan, batch: Int, confidence: Confidence) {

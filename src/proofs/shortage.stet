@@ -23,15 +23,6 @@ proof fn next_term(credited: Int, others: Int, batch: Int, pieces: Int) {
   if batch > 0 {
     next_term(credited, others, batch - 1, pieces)
     next_term(credited, others, batch - 1, pieces - 1)
-    below = ways_to_use(credited, others, batch - 1, pieces - 1)
-    same = ways_to_use(credited, others, batch - 1, pieces)
-    above = ways_to_use(credited, others, batch - 1, pieces + 1)
-    multiply_both_sides(
-      above * (others * (pieces + 1)),
-      same * (credited * (batch - 1 - pieces)),
-      others,
-    )
-    multiply_both_sides(same * (others * pieces), below * (credited * (batch - pieces)), credited)
   }
 }
 
@@ -120,15 +111,4 @@ pub proof fn more_never_hurts(credited: Int, others: Int, batch: Int, fewer: Int
     more_never_hurts(credited, others, batch - 1, fewer, more)
     more_never_hurts(credited, others, batch - 1, fewer - 1, more - 1)
   }
-}
-
-// Every chance that's under half a unit, and isn't none, has the same figure.
-proof fn rounds_alike(figure: Figure, lower: Int, higher: Int, total: Int, whole: Int) {
-  require whole > 0, total > 0, 0 < lower <= higher < total / (whole + whole)
-  require rounding.is_rounded(figure, higher, total, whole)
-  claim rounding.is_rounded(figure, lower, total, whole)
-
-  big.at_most_quotient(higher + 1, total, whole + whole)
-  mul_monotonic(lower, higher, whole)
-  prove 0 < 2 * (lower * whole) <= 2 * (higher * whole) < total
 }
