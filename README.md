@@ -1,5 +1,5 @@
 # shims
-Small size differences add up along an engine shaft, and a shim sets the final gap. From the measured sizes of each part, this command counts exactly how many part combinations give each gap, picks the shim thicknesses that rescue the most assemblies, and prints the expected demand for each.
+Small size differences add up along an engine shaft, and a shim sets the final gap. From the measured sizes of each part, this command counts exactly how many part combinations give each gap, picks the shim thicknesses that rescue the most assemblies, and prints the expected demand for each. It can also say how many to order for a batch.
 
 ## Running it
     stet release -o out/shims
@@ -61,12 +61,37 @@ Add `--batch 250` for the demand in 250 assemblies, `--stock 1` to try another l
 | `catalog THICKNESS...` | The shims that can be bought. Repeat the line for a long catalog. |
 | `stock COUNT` | The most thicknesses to stock. |
 | `prefer thinnest`, `thickest` or `centered` | Which shim an assembly gets if several fit. `centered` leaves the gap nearest the middle of what's allowed, and takes the thinner shim in a tie. It also chooses among sets of shims that are equally good. |
+| `shelf THICKNESS COUNT` | Optional. Pieces that you already have, whether or not the catalog has that thickness. Counts for one thickness add up. |
+| `pack COUNT` | Optional. Shims are sold in packs of this many, or else singly. |
 | `add NAME`, `subtract NAME` | A part that widens or narrows the gap. |
 | `SIZE COUNT` | How many pieces of the part above were measured at that size. |
 
 The shims to stock rescue the most assemblies, with as few thicknesses as can do that. Of the sets that are left, `thickest` takes the one whose thinnest shim is thickest, then whose next shim is, and so on, and `thinnest` does the opposite. `centered` takes the one whose shimmed assemblies end nearest the middle of the allowed gap in total, and then the thinnest.
 
 Lengths are whole microns, and `#` starts a comment. The final gap is the parts that add, less those that subtract, less at most one shim. The odds assume that each part is picked at random from its measured pieces. Combinations are exact, while odds and expected demand are rounded.
+
+## Ordering for a batch
+Expected demand is only an average. `--order PERCENT` says what to buy to be that sure of running out of no stocked thickness. PERCENT is above 0 and at most 100, with up to two decimals, and the batch can be at most 10,000.
+
+Add these lines to the design above:
+
+    shelf 170 40
+    shelf 180 12
+    shelf 200 6
+    shelf 210 35
+    pack 10
+
+With `--batch 40 --order 95`, the report is then followed by:
+
+    Order for a batch of 40, 95.00% sure, in packs of 10:
+    Shim  Need  Shelf  Buy     Risk
+     180    19     12   10  0.1004%
+     210    33     35    0  0.0905%
+    On the shelf but not stocked: 170 200
+
+The risk that you accept, here 5%, is shared equally among the stocked thicknesses. Need is the fewest pieces that keep the chance of running out within that share, and Buy brings Shelf up to at least Need in whole packs. Risk is the chance of running out with Shelf plus Buy in hand.
+
+Assemblies are taken as independent: each is drawn afresh, with the exact odds. If a batch's parts come from one lot that runs large or small, the real risk may be higher. An assembly calls only for the shim that it's credited to, even if another would fit.
 
 ## What's proved
 These hold of the plan that's worked out for any design, if the command gives an answer. They begin once the design has been read, and stop before the plan is turned into text. See src/plan.stet, src/prefer.stet and src/fit.stet.
@@ -80,22 +105,35 @@ These hold of the plan that's worked out for any design, if the command gives an
 - Each assembly is credited to one outcome. If it's good as it is, it gets no shim. Otherwise it gets the preferred one of the stocked shims that bring it within the allowed gap, and is unfixable only if none does. Deciding that always ends, and never crashes.
 - The assemblies that get the listed shims, and those that need none, add up to all that are fixed.
 
+These hold of the order that's worked out from a plan, in the same way (src/order.stet and src/shortage.stet):
+- Each stocked thickness has one row. Its Need is the fewest pieces whose exact chance of running out is at most its share of the risk.
+- Its Shelf is the design's total for that thickness, and Buy is the fewest pieces, in whole packs, that bring that up to Need.
+- Its Risk is the exact chance of running out with Shelf plus Buy, rounded as below.
+- With Shelf plus Buy in hand, the chances of running out of each stocked thickness add up to no more than the accepted risk.
+- No pack too many is bought. With one fewer, that thickness's chance would be above its share.
+
+The shelf and the pack size never change the plan, or the text of the rest of the report (src/report.stet). That `--order` only adds to what's printed is only tested.
+
 Rounding is proved by itself, for counts of any size (src/rounding.stet):
 - A share is rounded half up. It comes out as 0 or as the whole only if it's exactly that, and one that would merely round to either is given as a bound. Which numbers are passed in, the number of decimal places, and writing the digits and the sign are only tested.
 
 ## What's only tested
-- Reading the design and the options. Generated designs have to read back as they were written, with any mix of line endings.
+- Reading the design and the options, including the percent, and adding up the `shelf` lines. Generated designs have to read back as they were written, with any mix of line endings.
 - Printing, including which outcome is shown beside each gap. On small designs, every word and figure is compared with a model that builds every assembly and tries every set of shims. Fixed cases cover the layout, counts past 128 bits, and the example above.
 - Each part's name, and its smallest and largest size.
+- Printing the order, and which thicknesses are on the shelf but not stocked. On small designs and batches, every word and figure is compared with the model.
 - That a run ends without a crash.
 
 ## What's checked at run time
-Indexes, overflow, and that there's at least one combination to divide by. If one of these checks fails, the command stops.
+Indexes, overflow, that there's at least one combination to divide by, and that no count of combinations or batches in an order goes below 0. If one of these checks fails, the command stops.
 
 ## Speed
 60 parts of 100 sizes each, with a catalog of 10,000 shims, take about a second and 15 MB, with any preference, and also with `gap 0 1000`. A test runs that design, but its time and memory were measured by hand.
 
+With `--order`, that design takes about a second in all for a batch of 1,000, and about 17 seconds for 10,000. Ten parts of 60 pieces take about a second for a batch of 10,000, with up to 50 thicknesses stocked. Each stays under 15 MB.
+
 These were measured by hand too:
+- An order's time grows with up to the square of the batch, with the digits in the total of combinations, and with the thicknesses stocked. Ten parts of 60 pieces with 5,000 stocked take about 8 seconds and 60 MB for a batch of 10,000.
 - Time and memory grow with the number of different gaps, which has no limit. A million gaps take about a second and 300 MB.
 - They also grow with the gaps times the shims that end up stocked. 20,000 of each take about 6 seconds and 400 MB, or 10 seconds with `centered`.
 - With `centered`, they grow with how many catalog shims could take each place in an equally good set. Stocking 2,500 of 5,000 shims that each rescue one assembly takes about 2 seconds and 100 MB, against 0.2 seconds with another preference.

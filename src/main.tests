@@ -88,6 +88,14 @@ test "the example in README.md prints what it says" with scenarios {
   })
 }
 
+test "the order in README.md prints what it says" with scenarios {
+  supplies = readme_sample("Add these lines to the design above:")
+  expected = readme_sample("With `--batch 40 --order 95`, the report is then followed by:")
+  with_tool(() => {
+    expect order_text(turbine, supplies, "--batch 40", "95") == expected
+  })
+}
+
 test "the stated preference is the one that's printed and credited" with scenarios {
   // Only shim 10 fits a gap of 11, and only shim 14 one of 24. Both fit 14 and 20.
   ring = "gap 0 10\ncatalog 10 14\nstock 2\nadd Ring\n11 1\n14 2\n20 3\n24 4\n"
