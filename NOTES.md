@@ -1,7 +1,7 @@
 # Notes
 
 ## Open questions about the spec
-None.
+- Should an assembly that's within the allowed gap, but outside the range to aim for, still get no shim? With `gap 40 60` and `tolerance 3`, that's a gap of 40 to 42 or 58 to 60. The ticket moves the limits inward for the whole plan, which could call it unfixable, and rule 6 forbids that for one that's good as it is. It has no shim to be off by the tolerance, so it counts as `no shim needed`, even if a stocked shim would bring it into that range.
 
 ## Rules that must always hold
 1. Each gap's count is exactly the number of ways to pick one measured piece of each part and get that gap, however large that number is.
@@ -16,10 +16,15 @@ None.
 10. With Shelf plus Buy in hand, the chances of running out of each stocked thickness add up to no more than the risk that I accepted.
 11. I never buy a pack too many: with one fewer, that thickness's chance of running out would be above its share.
 12. Ordering, the shelf and the pack size never change the rest of the report.
+13. An assembly that's given a shim ends within the allowed gap, wherever in its tolerance that shim's real thickness lies.
+14. With no tolerance, or one of 0, every report is what it was before there was such a setting, and as fast.
 
 ## Other rules
 - Both ends of the allowed gap are allowed.
-- An assembly that's already within the allowed gap gets no shim. It counts as fixed, on a line of its own.
+- An assembly that's already within the allowed gap gets no shim, whatever the tolerance. It counts as fixed, on a line of its own.
+- A shim fixes an assembly only if its marked thickness brings the gap into the range to aim for. That's the allowed gap with each limit moved inward by the tolerance, and both its ends are included.
+- The tolerance is a whole number of 0 or more, and is 0 if it isn't given. It may be exactly half the allowed gap's width. A larger one is a mistake on the `tolerance` line, whether that comes before or after `gap`, and is only reported if the design has no other mistake. It may be more than a shim's own thickness.
+- If the tolerance is above 0, an `Aim for` line comes directly below the allowed gap, with or without `--summary`. Its numbers have no thousands commas.
 - An assembly takes one shim at most, which narrows its gap by the shim's thickness.
 - The stock count is a limit. A shim that would rescue nothing more isn't stocked.
 - Rescuing the most assemblies comes first, and the fewest shims second. The design's preference chooses among the sets that are left, even if they rescue different assemblies:
@@ -29,7 +34,7 @@ None.
 - The table of parts is printed with or without `--summary`, and has a row for each `add` or `subtract` line, in the file's order. Pieces is the exact sum of the part's counts. Smallest and Largest ignore sizes whose count is 0.
 - A part's name is the rest of its line, even if that ends in numbers, as in `add Ring 12 9`. It's shown with one space between its words and no comment, and a control character in it is escaped as in an error message.
 - Odds and demand are rounded half up, each by itself, so a column may not add up in its last digit. A figure is never rounded to 0 or to the whole: it gets a sign, as in `<0.0001%` or `>99.9999%`.
-- A design needs at least one part and a catalog, and exactly one each of `gap`, `stock` and `prefer`, in any order. It may have one `pack` and any number of `shelf` lines, which are checked even without `--order`. A part's sizes have to follow it with no setting in between.
+- A design needs at least one part and a catalog, and exactly one each of `gap`, `stock` and `prefer`, in any order. It may have one `tolerance`. It may also have one `pack` and any number of `shelf` lines, which are checked even without `--order`. A part's sizes have to follow it with no setting in between.
 - A line ends at LF, CR LF or CR, or at any other of Unicode's line endings (VT, FF, NEL, LS and PS), and a file may mix them. Each counts toward the line number in a message. A comment needn't be UTF-8.
 - A size may be listed twice, and its counts add up. A count may be 0, but each part needs at least one piece. A repeated catalog thickness counts once.
 - Parts may share a name. To use a part twice in the stack, list it twice, and each is picked independently.
