@@ -1,5 +1,5 @@
 // Reads a design file. README.md describes the format.
-import ./fit { Allowed, Preference, Thickness }
+import ./fit { Allowed, Preference, Thickness, Tolerance }
 import ./stack { Direction, Measurement, Microns, Part }
 
 // The most thicknesses that the shop will stock.
@@ -24,13 +24,15 @@ pub data Design {
 
 pub table Problem   | message: Str {
   not_utf8          | "this isn't UTF-8 text"
-  unknown_line      | "expected gap, catalog, stock, prefer, shelf, pack, add, subtract, or a size and its count"
+  unknown_line      | "expected gap, catalog, stock, prefer, tolerance, shelf, pack, add, subtract, or a size and its count"
   too_large         | "a number doesn't fit in 64 bits"
   bad_gap           | "expected `gap LOW HIGH`, in whole microns"
   backward_gap      | "the gap's low limit is above its high limit"
   bad_catalog       | "expected `catalog THICKNESS...`, in whole microns of 1 or more"
   bad_stock         | "expected `stock COUNT`, a whole number of 0 or more"
   bad_preference    | "expected `prefer thinnest`, `prefer thickest` or `prefer centered`"
+  bad_tolerance     | "expected `tolerance MICRONS`, a whole number of 0 or more"
+  wide_tolerance    | "the tolerance is more than half the allowed gap's width"
   bad_shelf         | "expected `shelf THICKNESS COUNT`, whole microns of 1 or more and a count of 0 or more"
   bad_pack          | "expected `pack COUNT`, a whole number of 1 or more"
   repeated_setting  | "this setting was already given"
@@ -56,11 +58,13 @@ type Draft {
   catalog: List<Thickness> = [],
   stock: Stock? = none,
   preference: Preference? = none,
+  tolerance: DraftTolerance? = none,
   shelf: Map<Thickness, Shelved> = Map(),
   pack: Pack? = none,
 }
 
 type DraftPart { line: Int, part: Part }
+type DraftTolerance { line: Int, microns: Tolerance }
 
 pub fn parse(input: [u8]) -> Design {
   // Spreadsheets may begin a text file with a byte-order mark.
@@ -95,7 +99,7 @@ fn Draft.read_line(edit self, line: Int, bytes: [u8]) {
   } else if first[0] is '0'..='9' | '+' | '-' {
     @read_measurement(words)
   } else {
-    @read_setting(first, words[1..])
+    @read_setting(line, first, words[1..])
   }
 }
 
@@ -116,7 +120,7 @@ fn Draft.read_measurement(edit self, words: [Str]) {
   }
 }
 
-fn Draft.read_setting(edit self, name: Str, values: [Str]) {
+fn Draft.read_setting(edit self, line: Int, name: Str, values: [Str]) {
   // This keeps a catalog that runs on to a second line from being read as a part's size.
   @is_in_part = false
 
@@ -125,6 +129,8 @@ fn Draft.read_setting(edit self, name: Str, values: [Str]) {
     "catalog" => @catalog.append(parse_catalog(values))
     "stock" => set_once(edit @stock, parse_stock(values))
     "prefer" => set_once(edit @preference, parse_preference(values))
+    "tolerance" =>
+      set_once(edit @tolerance, DraftTolerance { line, microns: parse_tolerance(values) })
     "shelf" => @read_shelf(values)
     "pack" => set_once(edit @pack, parse_pack(values))
     else => fail Problem.unknown_line
@@ -163,6 +169,11 @@ fn parse_preference(values: [Str]) -> Preference {
   Preference.from_name(name) else fail Problem.bad_preference
 }
 
+fn parse_tolerance(values: [Str]) -> Tolerance {
+  [microns] = numbers(values, :bad_tolerance) else fail Problem.bad_tolerance
+  Tolerance.of(microns) else fail Problem.bad_tolerance
+}
+
 fn parse_pack(values: [Str]) -> Pack {
   [count] = numbers(values, :bad_pack) else fail Problem.bad_pack
   Pack.of(count) else fail Problem.bad_pack
@@ -189,13 +200,23 @@ fn Draft.finish(self) -> Design {
   preference = @preference else fail missing(:no_preference)
   Design {
     parts: @parts.map(each => each.part),
-    allowed,
+    allowed: @with_tolerance(allowed),
     catalog: @catalog,
     stock,
     preference,
     shelf: @shelf,
     pack: @pack else 1,
   }
+}
+
+// This waits for the whole design, since `tolerance` may come before or after `gap`.
+fn Draft.with_tolerance(self, allowed: Allowed) -> Allowed {
+  tolerance = @tolerance else return allowed
+  if not fit.has_room(allowed.low, allowed.high, tolerance.microns) {
+    fail Invalid { line: tolerance.line, problem: :wide_tolerance }
+  }
+
+  Allowed { ..allowed, tolerance: tolerance.microns }
 }
 
 fn missing(problem: Problem) -> Invalid { Invalid { line: none, problem } }

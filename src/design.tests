@@ -3,7 +3,7 @@ import sim
 const valid = "gap -5 10\ncatalog 30 20\nstock 2\nprefer centered\nadd Front housing\n100 3\n"
 
 test "reads every kind of line" {
-  more = "catalog 25\nshelf 7 4\npack 10\nsubtract Shaft\n  90 1\n  91 0\n  90 2"
+  more = "catalog 25\nshelf 7 4\npack 10\ntolerance 3\nsubtract Shaft\n  90 1\n  91 0\n  90 2"
   expect parse(valid + more) == Design {
     parts: [
       Part {
@@ -17,7 +17,7 @@ test "reads every kind of line" {
         measurements: [Measurement { size: 90, pieces: 1 }, Measurement { size: 90, pieces: 2 }],
       },
     ],
-    allowed: Allowed { low: -5, high: 10 },
+    allowed: Allowed { low: -5, high: 10, tolerance: 3 },
     catalog: [30, 20, 25],
     stock: 2,
     preference: :centered,
@@ -29,6 +29,22 @@ test "reads every kind of line" {
 test "the shelf is empty and shims are sold singly, unless the design says otherwise" {
   expect parse(valid).shelf.is_empty()
   expect parse(valid).pack == 1
+}
+
+test "the tolerance is 0, unless the design says otherwise" {
+  expect parse(valid).allowed.tolerance == 0
+  expect parse(valid + "tolerance 0") == parse(valid)
+}
+
+test "the tolerance may be half the gap's width and no more, before or after the gap" {
+  most = Int.max_value()
+  for (low, high, widest) in [(40, 45, 2), (-4, 4, 4), (7, 7, 0), (-most, most - 1, most - 1)] {
+    given = valid.replace("-5 10", "{low} {high}")
+    expect parse(given + "tolerance {widest}").allowed == Allowed { low, high, tolerance: widest }
+    too_wide = "tolerance {each(widest + 1, most)}\n"
+    expect refusal(too_wide + given) == Invalid { line: 1, problem: :wide_tolerance }
+    expect refusal(given + too_wide) == Invalid { line: 7, problem: :wide_tolerance }
+  }
 }
 
 test "the shelf's counts for one thickness add up, even past 64 bits" {
@@ -101,6 +117,7 @@ test "a design reads back as it was written, wherever its settings are and howev
     "catalog {catalog.map(shim => "{shim}").join(" ")}",
     "stock {stock}",
     "prefer {preference.name}",
+    "tolerance {allowed.tolerance}",
     "shelf {shelved.0} {shelved.1}",
     "pack {pack}",
   ]
@@ -131,6 +148,11 @@ test "a bad line is refused, with its number" {
     ("stock -1", :bad_stock),
     ("stock 1 2", :bad_stock),
     ("prefer cheapest", :bad_preference),
+    ("tolerance", :bad_tolerance),
+    ("tolerance -1", :bad_tolerance),
+    ("tolerance 1.5", :bad_tolerance),
+    ("tolerance 1 2", :bad_tolerance),
+    ("tolerance 9223372036854775808", :too_large),
     ("shelf 20", :bad_shelf),
     ("shelf 20 1 1", :bad_shelf),
     ("shelf 0 1", :bad_shelf),
@@ -159,6 +181,8 @@ test "a bad line is refused, with its number" {
   for (text, problem) in cases { expect refusal(valid + text) == Invalid { line: 7, problem } }
   expect refusal(concat([valid, [u8(0xff)]])) == Invalid { line: 7, problem: :not_utf8 }
   expect refusal(valid + "pack 1\npack 1") == Invalid { line: 8, problem: :repeated_setting }
+  expect refusal(valid + "tolerance 0\ntolerance 0")
+    == Invalid { line: 8, problem: :repeated_setting }
 }
 
 test "a size outside a part is refused" {
@@ -168,7 +192,8 @@ test "a size outside a part is refused" {
 }
 
 test "any setting ends the part above it" {
-  setting = each("gap 1 2", "catalog 5", "stock 1", "prefer thinnest", "shelf 5 1", "pack 2")
+  setting =
+    each("gap 1 2", "catalog 5", "stock 1", "prefer thinnest", "tolerance 0", "shelf 5 1", "pack 2")
   expect refusal("add Ring\n1 1\n{setting}\n2 1")
     == Invalid { line: 4, problem: :stray_measurement }
 }

@@ -4,8 +4,17 @@ import ./stack { Gap }
 // A shim's thickness in microns. The shim narrows the gap by that much.
 pub type Thickness = Int where it >= 1
 
-// The final gaps that the designer accepts, in microns. Both ends are included.
-pub data Allowed { low: Int, high: Int } where low <= high
+// How many microns thicker or thinner than it's marked any shim may be.
+pub type Tolerance = Int where it >= 0
+
+// The final gaps that the designer accepts, in microns. Both ends are included, and there's room
+// between them for a shim that's off by the tolerance either way.
+pub data Allowed { low: Int, high: Int, tolerance: Tolerance = 0 }
+  where has_room(low, high, tolerance)
+
+pub fn has_room(low: Int, high: Int, tolerance: Tolerance) -> Bool {
+  i128(low) + tolerance <= i128(high) - tolerance
+}
 
 // Which shim an assembly gets when several would fix it.
 pub type Preference = thinnest | thickest | centered

@@ -377,6 +377,29 @@ test "the shelf and the pack size are checked even without --order" with scenari
   })
 }
 
+test "a tolerance that's too wide, malformed or repeated is refused" with scenarios {
+  rest = "stock 1\nprefer thinnest\nadd Housing\n"
+  with_tool(() => {
+    for (given, message) in [
+      (
+        "tolerance 3\ngap 40 45\ncatalog 100\n{rest}142 1\n",
+        "line 1: the tolerance is more than half the allowed gap's width",
+      ),
+      (
+        "gap 40 60\ncatalog 100\ntolerance -1\n{rest}150 1\n",
+        "line 3: expected `tolerance MICRONS`, a whole number of 0 or more",
+      ),
+      (
+        "gap 40 60\ntolerance 2\ncatalog 100\n{rest}150 1\ntolerance 2\n",
+        "line 8: this setting was already given",
+      ),
+    ] {
+      expect run_command("-", input: given)
+        == CommandResult { exit_code: 1, stderr: "shims: {message}\n" }
+    }
+  })
+}
+
 test "each mistake has its message and exit code" with scenarios {
   with_tool(() => {
     expect run_command("-", input: "\nadd")
