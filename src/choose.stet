@@ -8,7 +8,7 @@
 // A shim may be negative here, because prefer.stet also runs this on a design's mirror image.
 import big { Nat }
 import ./demand { lost }
-import ./fit { Allowed, is_within }
+import ./fit { Allowed, is_within, is_within_aim }
 import ./stack { Tally }
 
 part proofs/choose, proofs/thickest
@@ -140,10 +140,10 @@ fn cover_for(tallies: [Tally], allowed: Allowed, catalog: [Int], at: Size) -> Co
   claim is_cover(tallies, allowed, catalog, at, result)
 
   gap = tallies[at].gap
-  thin_enough = catalog.partition_point(shim => gap - shim >= allowed.low)
+  thin_enough = catalog.partition_point(shim => gap - shim >= allowed.aim_low())
   shim = try catalog[..thin_enough].last()
-  if gap - shim > allowed.high { return none }
-  Cover { shim, next: tallies.partition_point(tally => tally.gap - shim <= allowed.high) }
+  if gap - shim > allowed.aim_high() { return none }
+  Cover { shim, next: tallies.partition_point(tally => tally.gap - shim <= allowed.aim_high()) }
 }
 
 // Works out the pass for `slots` shims, from the losses with one shim fewer, if there's such a

@@ -16,6 +16,10 @@ pub fn has_room(low: Int, high: Int, tolerance: Tolerance) -> Bool {
   i128(low) + tolerance <= i128(high) - tolerance
 }
 
+// The range to aim for with a shim's marked thickness. Both ends are included.
+pub fn Allowed.aim_low(self) -> Int { @low + @tolerance }
+pub fn Allowed.aim_high(self) -> Int { @high - @tolerance }
+
 // Which shim an assembly gets when several would fix it.
 pub type Preference = thinnest | thickest | centered
 
@@ -23,9 +27,14 @@ pub type Outcome = needs_no_shim | shim(Thickness) | unfixable
 
 pub spec fn is_within(allowed: Allowed, gap: Int) -> Bool { allowed.low <= gap <= allowed.high }
 
-// The assembly isn't good as it is, and none of these shims makes it so.
+// Only the gap that a shim leaves is held to this. An assembly with no shim has none to be off.
+pub spec fn is_within_aim(allowed: Allowed, gap: Int) -> Bool {
+  allowed.low + allowed.tolerance <= gap <= allowed.high - allowed.tolerance
+}
+
+// The assembly isn't good as it is, and none of these shims is sure to make it so.
 pub spec fn is_unfixable(allowed: Allowed, gap: Int, shims: [Int]) -> Bool {
-  not is_within(allowed, gap) and every shim in shims { not is_within(allowed, gap - shim) }
+  not is_within(allowed, gap) and every shim in shims { not is_within_aim(allowed, gap - shim) }
 }
 
 // The preference takes `chosen` over `other`, or they're the same.
@@ -46,15 +55,17 @@ pub spec fn prefers(
   }
 }
 
-// How far a final gap is from the nearer limit. That's largest in the middle.
-pub spec fn margin(allowed: Allowed, gap: Int) -> Int { min(gap - allowed.low, allowed.high - gap) }
+// How far a final gap is from the nearer end of the range to aim for. That's largest in the middle.
+pub spec fn margin(allowed: Allowed, gap: Int) -> Int {
+  min(gap - allowed.aim_low(), allowed.aim_high() - gap)
+}
 
 pub fn Allowed.has(self, gap: Gap) -> Bool { @low <= gap <= @high }
 
-// Whether this shim brings the gap within the limits. It moves the limits and not the gap, since
-// that can't overflow.
+// Whether this shim brings the gap into the range to aim for. It moves the range and not the gap,
+// since that can't overflow.
 fn Allowed.fits(self, gap: Gap, shim: Thickness) -> Bool {
-  i128(@low) + shim <= gap <= i128(@high) + shim
+  i128(@aim_low()) + shim <= gap <= i128(@aim_high()) + shim
 }
 
 // Of the shims that fit, the one with the lowest rank is preferred.
@@ -72,10 +83,10 @@ pub fn outcome(gap: Gap, allowed: Allowed, shims: [Thickness], preference: Prefe
   claim terminates
   claim (result is :needs_no_shim) == is_within(allowed, gap)
   claim (result is :unfixable) == is_unfixable(allowed, gap, shims)
-  claim if result is :shim(chosen) { shims.has(chosen) and is_within(allowed, gap - chosen) }
+  claim if result is :shim(chosen) { shims.has(chosen) and is_within_aim(allowed, gap - chosen) }
   claim if result is :shim(chosen) {
     every other in shims {
-      if is_within(allowed, gap - other) { prefers(preference, allowed, gap, chosen, other) }
+      if is_within_aim(allowed, gap - other) { prefers(preference, allowed, gap, chosen, other) }
     }
   }
 

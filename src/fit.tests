@@ -7,6 +7,20 @@ test "both limits are allowed, with a shim or without" {
   expect outcome(each(109, 121), allowed, [100], preference) == :unfixable
 }
 
+const with_tolerance = Allowed { low: 10, high: 20, tolerance: 3 }
+
+test "a shim has to leave room for its tolerance at both limits" {
+  preference = each(Preference.all)
+  expect outcome(each(113, 117), with_tolerance, [100], preference) == :shim(100)
+  expect outcome(each(112, 118), with_tolerance, [100], preference) == :unfixable
+}
+
+test "an assembly that's good as it is needs no shim, however near a limit" {
+  expect outcome(each(10..=20), with_tolerance, [5], each(Preference.all)) == :needs_no_shim
+  expect outcome(9, with_tolerance, [5], :thinnest) == :unfixable
+  expect outcome(21, with_tolerance, [5], :thinnest) == :shim(5)
+}
+
 test "no shim fixes a gap that's too narrow" {
   expect outcome(each(9, -5), allowed, [1, 5, 20], :thinnest) == :unfixable
 }

@@ -438,7 +438,14 @@ fn every_gap_to_15() -> List<model.SmallPart> {
 
 // A generated design seldom has a gap that two stocked shims fit, so the preference seldom shows.
 test "both tables match the model where shims overlap" with scenarios {
-  shop = model.Shop { low: -1, width: each(3..=5), catalog: [4, 7, 10, 13], stock: each(3, 4) }
+  shop = model.Shop {
+    low: -1,
+    width: each(3..=5),
+    tolerance: each(0, 1),
+    catalog: [4, 7, 10, 13],
+    stock: each(3, 4),
+  }
+
   compare_with_model(every_gap_to_15(), shop, each(fit.Preference.all), 1000)
 }
 
@@ -468,8 +475,9 @@ test "every word and figure of an order matches the model" (
 test "an order matches the model where shims overlap" (
   preference: fit.Preference,
   buyer: model.Buyer,
+  tolerance: model.SmallTolerance,
 ) with scenarios {
-  shop = model.Shop { low: -1, width: 4, catalog: [4, 7, 10, 13], stock: 3 }
+  shop = model.Shop { low: -1, width: 4, tolerance, catalog: [4, 7, 10, 13], stock: 3 }
   compare_order_with_model(every_gap_to_15(), shop, preference, buyer)
 }
 
@@ -505,7 +513,8 @@ fn compare_order_with_model(
 }
 
 fn design_text(parts: [model.SmallPart], shop: model.Shop, preference: Str) -> Text {
-  var text = "gap {shop.low} {shop.low + shop.width}\nstock {shop.stock}\nprefer {preference}\n"
+  var text = "gap {shop.low} {shop.high()}\nstock {shop.stock}\nprefer {preference}\n"
+  if shop.tolerance > 0 { text += "tolerance {shop.tolerance}\n" }
   for shim in shop.catalog { text += "catalog {shim}\n" }
   for part in parts {
     text += if part.adds { "add part\n" } else { "subtract part\n" }
@@ -550,7 +559,7 @@ fn model_lines(
 
   lines += [
     "",
-    "Allowed gap: {shop.low} to {shop.low + shop.width} microns",
+    "Allowed gap: {shop.low} to {shop.high()} microns",
     "Shims to stock (at most {shop.stock}): {listed}",
     instruction(preference),
     "",

@@ -35,20 +35,40 @@ pub type SmallGap = Int where -8 <= it <= 8
 pub type SmallShim = Int where 1 <= it <= 20
 pub type SmallCatalog = List<SmallShim> where 1 <= it.size <= 9
 pub type UpToFive = Int where 0 <= it <= 5
+pub type SmallTolerance = Int where 0 <= it <= 2
 
-// The allowed gap runs from `low` to `low + width`.
-pub data Shop { low: SmallGap, width: UpToFive, catalog: SmallCatalog, stock: UpToFive }
+// The allowed gap runs from `low` to `high()`. It's `width` wide, plus the tolerance at each end.
+pub data Shop {
+  low: SmallGap,
+  width: UpToFive,
+  tolerance: SmallTolerance = 0,
+  catalog: SmallCatalog,
+  stock: UpToFive,
+}
 
-pub fn Shop.accepts(self, gap: Int) -> Bool { @low <= gap <= @low + @width }
+pub fn Shop.high(self) -> Int { @low + @width + 2 * @tolerance }
+
+pub fn Shop.accepts(self, gap: Int) -> Bool { @low <= gap <= @high() }
+
+// Tries each real thickness that a shim with this mark may have.
+pub fn Shop.fixes(self, gap: Int, shim: Int) -> Bool {
+  for real in shim - @tolerance..=shim + @tolerance {
+    if not @accepts(gap - real) { return false }
+  }
+
+  true
+}
+
+fn Shop.middle(self) -> F64 { F64(@low + @high()) / 2.0 }
 
 fn Shop.rescues(self, gaps: [Int], shims: [Int]) -> Int {
-  gaps.count(gap => not @accepts(gap) and shims.any(shim => @accepts(gap - shim)))
+  gaps.count(gap => not @accepts(gap) and shims.any(shim => @fixes(gap, shim)))
 }
 
 // How far the assemblies that get a shim end up from the middle, in all. Halves are exact in a
 // float.
 fn Shop.total_distance(self, gaps: [Int], shims: [Int]) -> F64 {
-  middle = F64(@low) + F64(@width) / 2.0
+  middle = @middle()
   var total = 0.0
   for gap in gaps {
     if @shim_for(gap, shims, "centered") is some(shim) { total += (F64(gap - shim) - middle).abs() }
@@ -76,8 +96,8 @@ pub fn Shop.best_set(self, gaps: [Int], preference: Str) -> List<Int> {
 // The shim that an assembly gets, of those in `stocked`, which has the thinnest first.
 pub fn Shop.shim_for(self, gap: Int, stocked: [Int], preference: Str) -> Int? {
   if @accepts(gap) { return none }
-  fitting = stocked.filter(shim => @accepts(gap - shim))
-  middle = F64(@low) + F64(@width) / 2.0
+  fitting = stocked.filter(shim => @fixes(gap, shim))
+  middle = @middle()
   match preference {
     "thinnest" => fitting.first()
     "thickest" => fitting.last()

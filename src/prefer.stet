@@ -83,7 +83,7 @@ fn thinnest_set(tallies: [Tally], allowed: Allowed, catalog: [Thickness], limit:
 
   var mirrored = tallies.map(tally => Tally { gap: -1 - tally.gap, count: tally.count })
   mirrored.reverse()
-  limits = Allowed { low: -1 - allowed.high, high: -1 - allowed.low }
+  limits = Allowed { low: -1 - allowed.high, high: -1 - allowed.low, tolerance: allowed.tolerance }
   thickest = choose.thickest_set(mirrored, limits, negated(catalog), limit)
   shims = negated(thickest)
   proof mirror_image(tallies, allowed, catalog, mirrored, limits, shims)

@@ -10,9 +10,11 @@ fn best(
   catalog: [Thickness],
   limit: Int,
   preference: Preference,
+  tolerance: fit.Tolerance = 0,
 ) -> List<Int> {
   tallies = counts.map(((gap, count)) => Tally { gap, count: Nat.from_u64(u64(count)) })
-  best_shims(tallies, Allowed { low, high }, catalog, limit, preference).map(shim => Int(shim))
+  allowed = Allowed { low, high, tolerance }
+  best_shims(tallies, allowed, catalog, limit, preference).map(shim => Int(shim))
 }
 
 test "thinnest and thickest take the two ends of a tie" {
@@ -56,6 +58,18 @@ test "rescuing the most comes before the preference, and so do the fewest shims"
   expect best([(240, 1), (260, 1)], 40, 60, [190, 200, 210], 3, preference) == [200]
 }
 
+test "the preference chooses among the shims that the tolerance leaves" {
+  catalog = List.filled_by(21, at => Thickness(190 + at))
+  expect best([(250, 1)], 40, 60, catalog, 1, :thinnest, tolerance: 3) == [193]
+  expect best([(250, 1)], 40, 60, catalog, 1, :thickest, tolerance: 3) == [207]
+  expect best([(250, 1)], 40, 60, catalog, 1, :centered, tolerance: 3) == [200]
+}
+
+test "no shim is stocked for assemblies that are good as they are, whatever the tolerance" {
+  counts = [(41, 100), (59, 100), (150, 1)]
+  expect best(counts, 40, 60, [10, 100], each(1, 2), each(Preference.all), tolerance: 3) == [100]
+}
+
 test "nothing is chosen with no room, no catalog or no gaps" {
   preference = each(Preference.all)
   expect best([(10, 1)], 0, 0, [10], 0, preference) == []
@@ -72,10 +86,20 @@ test "the largest numbers don't overflow" {
   expect best([(-1, most)], least, least, [1, most], 1, each(Preference.all)) == [most]
 }
 
+test "the largest tolerance doesn't overflow" {
+  most = Int.max_value()
+  least = Int.min_value()
+  preference = each(Preference.all)
+
+  // The thicker shim leaves a gap of 0. These aim for -2 to 0, and for -1 alone.
+  expect best([(most, most)], least, most - 1, [1, most], 1, preference, most - 1) == [most]
+  expect best([(most, most)], least, most - 1, [1, most], 1, preference, most) == []
+}
+
 fn compare_with_model(gaps: [Int], shop: model.Shop, preference: Preference) {
   catalog = shop.catalog.map(shim => Thickness(shim))
-  high = shop.low + shop.width
-  expect best(model.histogram(gaps), shop.low, high, catalog, shop.stock, preference)
+  counts = model.histogram(gaps)
+  expect best(counts, shop.low, shop.high(), catalog, shop.stock, preference, shop.tolerance)
     == shop.best_set(gaps, preference.name)
 }
 
@@ -100,5 +124,9 @@ test "a full catalog is searched as by trying every set" (seed: u64) {
   gaps = List.filled_by(4 + rng.below(12), _ => 8 + rng.below(18))
   catalog = List.filled_by(9, at => model.SmallShim(3 + 2 * at + rng.below(2)))
   shop = model.Shop { low: 0, width: 2 + rng.below(4), catalog, stock: 2 + rng.below(4) }
-  for preference in Preference.all { compare_with_model(gaps, shop, preference) }
+  for tolerance in 0..=2 {
+    for preference in Preference.all {
+      compare_with_model(gaps, model.Shop { ..shop, tolerance }, preference)
+    }
+  }
 }

@@ -1,11 +1,12 @@
 // Scores shims for the `centered` preference.
 //
 // A shim scores for each assembly that it rescues: a bonus, plus the margin that it leaves to the
-// nearer limit. A set scores what its best shim does at each gap. The bonus is more than all the
-// margins together, so the set with the highest score rescues the most, and then centers them best.
+// nearer end of the range to aim for. A set scores what its best shim does at each gap. The bonus
+// is more than all the margins together, so the set with the highest score rescues the most, and
+// then centers them best.
 import big { Integer }
 import ./demand { lost, off_center, off_center_at }
-import ./fit { Allowed, Thickness, is_within, margin }
+import ./fit { Allowed, Thickness, is_within, is_within_aim, margin }
 import ./stack { Tally }
 
 part proofs/score
@@ -22,7 +23,8 @@ pub type Scores {
 }
   claim stack.gaps_ascend(@tallies) and @totals.size == @tallies.size + 1
   claim every at, sums in @totals { are_totals(@tallies[..at], @allowed, sums) }
-  claim @bonus.value() == count_of(@tallies, @allowed) * (@allowed.high - @allowed.low) + 1
+  claim @bonus.value()
+    == count_of(@tallies, @allowed) * (@allowed.aim_high() - @allowed.aim_low()) + 1
 
 // The score of a set of shims.
 pub spec fn Scores.of_set(self, shims: [Thickness]) -> Int {
@@ -51,7 +53,7 @@ pub fn Scores.new(tallies: [Tally], allowed: Allowed) -> Scores {
     totals.push(sums)
   }
 
-  bonus = times(sums.count, i128(allowed.high) - allowed.low).add_int(1)
+  bonus = times(sums.count, i128(allowed.aim_high()) - allowed.aim_low()).add_int(1)
   Scores { tallies, allowed, bonus, totals }
 }
 
@@ -82,8 +84,8 @@ pub fn Scores.overlap(self, thin: Int, thick: Int) -> Integer {
   claim result.value() == @shared(thin, thick)
 
   // Both shims fit the gaps from `first` to `last`.
-  first = i128(@allowed.low) + thick
-  last = i128(@allowed.high) + thin
+  first = i128(@allowed.aim_low()) + thick
+  last = i128(@allowed.aim_high()) + thin
   if first > last { return Integer.from_int(0) }
 
   // The smaller margin is `gap - first` up to halfway, and then `last - gap`.

@@ -7,16 +7,17 @@ test "an overlap is the lower score, added up over every assembly" (
   gaps: List<NearbyGap>,
   shop: model.Shop,
 ) {
-  high = shop.low + shop.width
+  high = shop.high()
   counts = model.histogram(gaps)
   tallies = counts.map(((gap, count)) => Tally { gap, count: Nat.from_u64(u64(count)) })
-  scores = Scores.new(tallies, Allowed { low: shop.low, high })
+  scores = Scores.new(tallies, Allowed { low: shop.low, high, tolerance: shop.tolerance })
   needy = gaps.filter(gap => not shop.accepts(gap))
   bonus = needy.size * shop.width + 1
   for thick in 0..=20 {
     for thin in 0..=thick {
-      shared = needy.filter(gap => shop.accepts(gap - thin) and shop.accepts(gap - thick))
-      expected = shared.sum(gap => bonus + min(gap - thick - shop.low, high - (gap - thin)))
+      shared = needy.filter(gap => shop.fixes(gap, thin) and shop.fixes(gap, thick))
+      expected =
+        shared.sum(gap => bonus + min(gap - thick - shop.low, high - (gap - thin)) - shop.tolerance)
       expect scores.overlap(thin, thick).to_int() == expected
     }
   }

@@ -12,14 +12,16 @@ spec fn is_cover(
   require 0 <= at < tallies.size
 
   gap = tallies[at].gap
-  cover = found else return every shim in catalog { not is_within(allowed, gap - shim) }
+  cover = found else return every shim in catalog { not is_within_aim(allowed, gap - shim) }
   catalog.has(cover.shim)
     and at < cover.next <= tallies.size
     and (every shim in catalog {
-      if is_within(allowed, gap - shim) { shim <= cover.shim }
+      if is_within_aim(allowed, gap - shim) { shim <= cover.shim }
     })
-    and (every near in at..cover.next { is_within(allowed, tallies[near].gap - cover.shim) })
-    and (every far in cover.next..tallies.size { tallies[far].gap - cover.shim > allowed.high })
+    and (every near in at..cover.next { is_within_aim(allowed, tallies[near].gap - cover.shim) })
+    and (every far in cover.next..tallies.size {
+      tallies[far].gap - cover.shim > allowed.aim_high()
+    })
 }
 
 spec fn is_step(tallies: [Tally], allowed: Allowed, catalog: [Int], at: Int, step: Step) -> Bool {
@@ -140,7 +142,7 @@ proof fn no_set_loses_less(
   claim least_loss(steps, slots, at) <= loss_from(tallies, allowed, shims, at)
 
   if at < steps.size {
-    if shims.find_where(shim => is_within(allowed, tallies[at].gap - shim)) is some(used) {
+    if shims.find_where(shim => is_within_aim(allowed, tallies[at].gap - shim)) is some(used) {
       if steps[at].cover is some(cover) {
         others = shims.without(used)
 
@@ -190,7 +192,7 @@ proof fn picks_are_thicker(
   thin: Int,
 ) {
   require are_steps(tallies, allowed, catalog, steps), 0 <= at <= steps.size, slots >= 0
-  require every far in at..tallies.size { tallies[far].gap - thin > allowed.high }
+  require every far in at..tallies.size { tallies[far].gap - thin > allowed.aim_high() }
   decreases steps.size - at
   claim every shim in picks(steps, slots, at) { thin < shim }
 
@@ -242,7 +244,7 @@ proof fn nothing_left_to_rescue(
   claim loss_at(tallies[at], allowed, picks(steps, slots, 0))
     <= loss_at(tallies[at], allowed, other)
 
-  if other.first_where(shim => is_within(allowed, tallies[at].gap - shim)) is some(extra) {
+  if other.first_where(shim => is_within_aim(allowed, tallies[at].gap - shim)) is some(extra) {
     shims = picks(steps, slots, 0)
     more = shims + [extra]
     picks_are_sound(tallies, allowed, catalog, steps, slots, 0)

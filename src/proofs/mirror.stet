@@ -12,6 +12,7 @@ spec fn flipped(shims: [Int]) -> [Int] {
 spec fn is_mirror(tallies: [Tally], allowed: Allowed, mirrored: [Tally], limits: Allowed) -> Bool {
   limits.low == -1 - allowed.high
     and limits.high == -1 - allowed.low
+    and limits.tolerance == allowed.tolerance
     and mirrored.size == tallies.size
     and every at in 0..mirrored.size {
       mirrored[at].gap == -1 - tallies[tallies.size - 1 - at].gap

@@ -42,7 +42,7 @@ proof fn totals_of_prefix(tallies: [Tally], allowed: Allowed, widest: Int, end: 
 }
 
 spec fn score_at(tally: Tally, allowed: Allowed, bonus: Int, shim: Int) -> Int {
-  if is_within(allowed, tally.gap - shim) {
+  if is_within_aim(allowed, tally.gap - shim) {
     needy(tally, allowed) * (bonus + margin(allowed, tally.gap - shim))
   } else {
     0
@@ -66,11 +66,11 @@ spec fn best_at(tally: Tally, allowed: Allowed, bonus: Int, shims: [Thickness]) 
 proof fn lower_has_less_margin(tally: Tally, allowed: Allowed, bonus: Int, thin: Int, thick: Int) {
   require bonus >= 0, thin <= thick
   claim lower_at(tally, allowed, bonus, thin, thick)
-    == if allowed.low + thick <= tally.gap <= allowed.high + thin {
-      if 2 * tally.gap <= allowed.low + thick + allowed.high + thin {
-        needy(tally, allowed) * (bonus + tally.gap - (allowed.low + thick))
+    == if allowed.aim_low() + thick <= tally.gap <= allowed.aim_high() + thin {
+      if 2 * tally.gap <= allowed.aim_low() + thick + allowed.aim_high() + thin {
+        needy(tally, allowed) * (bonus + tally.gap - (allowed.aim_low() + thick))
       } else {
-        needy(tally, allowed) * (bonus + allowed.high + thin - tally.gap)
+        needy(tally, allowed) * (bonus + allowed.aim_high() + thin - tally.gap)
       }
     } else {
       0
@@ -92,7 +92,10 @@ proof fn overlap_from_totals(
   middle: Int,
   last: Int,
 ) {
-  require bonus >= 0, thin <= thick, first == allowed.low + thick, last == allowed.high + thin
+  require bonus >= 0,
+    thin <= thick,
+    first == allowed.aim_low() + thick,
+    last == allowed.aim_high() + thin
   require first <= last, 0 <= first + last - 2 * middle <= 1
   claim tallies.sum(tally => lower_at(tally, allowed, bonus, thin, thick))
     == count_up_to(tallies, allowed, last) * (bonus + last)
@@ -172,19 +175,19 @@ pub proof fn Scores.split_off_thinnest(self, shims: [Thickness]) {
   }
 }
 
-// Twice the margin and the distance from the middle, in half microns, add up to the allowed width.
+// Twice the margin and the distance from the middle, in half microns, add up to the aim's width.
 proof fn score_and_distance_at(tally: Tally, allowed: Allowed, bonus: Int, shims: [Thickness]) {
   require bonus >= 0, shims.size <= Size.max_items()
   claim 2 * best_at(tally, allowed, bonus, shims) + off_center_at(tally, allowed, shims)
     == if fit.is_unfixable(allowed, tally.gap, shims) {
       0
     } else {
-      needy(tally, allowed) * (2 * bonus + allowed.high - allowed.low)
+      needy(tally, allowed) * (2 * bonus + allowed.aim_high() - allowed.aim_low())
     }
 
   claim 0
     <= off_center_at(tally, allowed, shims)
-    <= needy(tally, allowed) * (allowed.high - allowed.low)
+    <= needy(tally, allowed) * (allowed.aim_high() - allowed.aim_low())
 
   if fit.outcome(tally.gap, allowed, shims, :centered) is :shim(chosen) {
     prove every shim in shims {
@@ -198,12 +201,12 @@ proof fn score_and_distance(tallies: [Tally], allowed: Allowed, bonus: Int, shim
   claim 2 * tallies.sum(tally => best_at(tally, allowed, bonus, shims))
       + off_center(tallies, allowed, shims)
     == (count_of(tallies, allowed) - lost(tallies, allowed, shims))
-      * (2 * bonus + allowed.high - allowed.low)
+      * (2 * bonus + allowed.aim_high() - allowed.aim_low())
   claim 0
     <= off_center(tallies, allowed, shims)
-    <= count_of(tallies, allowed) * (allowed.high - allowed.low)
+    <= count_of(tallies, allowed) * (allowed.aim_high() - allowed.aim_low())
 
-  width = allowed.high - allowed.low
+  width = allowed.aim_high() - allowed.aim_low()
   prove every tally in tallies {
     2 * best_at(tally, allowed, bonus, shims) + off_center_at(tally, allowed, shims)
         == (if fit.is_unfixable(allowed, tally.gap, shims) {

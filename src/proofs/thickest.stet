@@ -51,7 +51,7 @@ proof fn first_difference_is_thinner(
       steps,
       slots,
       at,
-      tallies[at].gap - allowed.high - 1,
+      tallies[at].gap - allowed.aim_high() - 1,
     )
   }
 }
