@@ -3,7 +3,7 @@ import big { Nat }
 import system
 import unicode
 import ./design { Design }
-import ./fit { Outcome, Preference }
+import ./fit { Allowed, Outcome, Preference }
 import ./order { Order }
 import ./plan { Plan }
 import ./rounding { Figure }
@@ -84,12 +84,22 @@ pub fn summary(given: Design, planned: Plan, batch: Batch) -> Text {
   }
 
   """
-    Allowed gap: {given.allowed.low} to {given.allowed.high} microns
+    {limits(given.allowed)}
     Shims to stock (at most {given.stock}): {shims}
     If several shims fit, use {describe(given.preference)}.
 
     {demand_table(planned, batch)}
     """
+}
+
+fn limits(allowed: Allowed) -> Text {
+  var text = "Allowed gap: {allowed.low} to {allowed.high} microns"
+  if allowed.tolerance > 0 {
+    text += "\nAim for: {allowed.aim_low()} to {allowed.aim_high()} microns "
+    text += "(shim tolerance {allowed.tolerance})"
+  }
+
+  text
 }
 
 fn demand_table(planned: Plan, batch: Batch) -> Text {
