@@ -17,6 +17,11 @@ pub spec fn lost(tallies: [Tally], allowed: Allowed, shims: [Int]) -> Int {
   })
 }
 
+// How many combinations are within the allowed gap as they are.
+pub spec fn good_as_is(tallies: [Tally], allowed: Allowed) -> Int {
+  tallies.sum(tally => if fit.is_within(allowed, tally.gap) { tally.count.value() } else { 0 })
+}
+
 // How far the combinations end from the middle of the allowed gap in all, in half microns.
 pub spec fn off_center(tallies: [Tally], allowed: Allowed, shims: [Thickness]) -> Int {
   require shims.size <= Size.max_items()
@@ -88,6 +93,7 @@ pub fn credit(
     == stack.total(tallies)
   claim result.served_by(shims) == result.shimmed()
   claim result.unfixable.value() == lost(tallies, allowed, shims)
+  claim result.needs_no_shim.value() == good_as_is(tallies, allowed)
   claim every each: Outcome {
     result.count(each).value() == tallies.sum(tally => {
       if outcome(tally.gap, allowed, shims, preference) == each { tally.count.value() } else { 0 }
@@ -99,6 +105,7 @@ pub fn credit(
     invariant demand.needs_no_shim.value() + demand.shimmed() + demand.unfixable.value()
       == stack.total(tallies[..at])
     invariant demand.count(:unfixable).value() == lost(tallies[..at], allowed, shims)
+    invariant demand.count(:needs_no_shim).value() == good_as_is(tallies[..at], allowed)
     invariant demand.served_by(shims) == demand.shimmed()
 
     credited = outcome(tally.gap, allowed, shims, preference)

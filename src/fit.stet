@@ -57,7 +57,7 @@ pub spec fn prefers(
 
 // How far a final gap is from the nearer end of the range to aim for. That's largest in the middle.
 pub spec fn margin(allowed: Allowed, gap: Int) -> Int {
-  min(gap - allowed.aim_low(), allowed.aim_high() - gap)
+  min(gap - allowed.low, allowed.high - gap) - allowed.tolerance
 }
 
 pub fn Allowed.has(self, gap: Gap) -> Bool { @low <= gap <= @high }
@@ -87,6 +87,13 @@ pub fn outcome(gap: Gap, allowed: Allowed, shims: [Thickness], preference: Prefe
   claim if result is :shim(chosen) {
     every other in shims {
       if is_within_aim(allowed, gap - other) { prefers(preference, allowed, gap, chosen, other) }
+    }
+  }
+
+  // The assembly passes inspection, wherever in its tolerance the shim's real thickness lies.
+  claim if result is :shim(marked) {
+    every real in marked - allowed.tolerance..=marked + allowed.tolerance {
+      allowed.low <= gap - real <= allowed.high
     }
   }
 

@@ -77,6 +77,9 @@ pub fn plan_for(given: Design) -> Plan {
     })
   }
 
+  // Whatever the tolerance, just the assemblies that are within the allowed gap need no shim.
+  claim result.credited.needs_no_shim.value() == demand.good_as_is(result.tallies, given.allowed)
+
   // A shop that orders just the listed shims has one for every assembly that's counted on to get
   // one, and orders no thickness that it will never use.
   claim result.credited.needs_no_shim.value() + result.credited.served_by(result.shims)
