@@ -32,10 +32,10 @@ expect_equal "$(figures_of 1530)" '<0.0001% unfixable'
 expect_equal "$(figures_of 'all fixed')" '78.0689% 780.69'
 expect_equal "$(figures_of unfixable)" '21.9311% 219.31'
 
-# Prints the shims to stock for the same parts, with this allowed gap and preference.
+# Prints the shims to stock for the same parts, with this allowed gap, preference and any setting.
 shims_for() {
-  sed "s/^gap .*/gap $1/; s/^prefer .*/prefer $2/" large | "$PROGRAM" - --summary |
-    sed -n 's/^Shims to stock.*: //p'
+  { sed "s/^gap .*/gap $1/; s/^prefer .*/prefer $2/" large; echo "${3-}"; } |
+    "$PROGRAM" - --summary | sed -n 's/^Shims to stock.*: //p'
 }
 
 # The gaps form a bell around 4,500, so the best shims cover the middle 550 with no overlap. Two
@@ -49,6 +49,11 @@ expect_equal "$(shims_for '100 110' centered)" "$(seq -s ' ' 4125 11 4664)"
 expect_equal "$(shims_for '0 1000' thickest)" "$(seq -s ' ' 1530 1001 6535)"
 expect_equal "$(shims_for '0 1000' thinnest)" "$(seq -s ' ' 1465 1001 6470)"
 expect_equal "$(shims_for '0 1000' centered)" '1530 2531 3532 4468 5469 6470'
+
+# No assembly is good as it is, so aiming for those same ranges takes the same shims.
+expect_equal "$(shims_for '97 113' thickest 'tolerance 3')" "$(seq -s ' ' 4126 11 4665)"
+expect_equal "$(shims_for '97 113' thinnest 'tolerance 3')" "$(seq -s ' ' 4125 11 4664)"
+expect_equal "$(shims_for '-500 1500' centered 'tolerance 500')" '1530 2531 3532 4468 5469 6470'
 
 # Prints the order's row for this thickness.
 order_of() { sed -n "/^Order for/,\$s/^ *$1  *//p" out | tr -s ' '; }
@@ -85,3 +90,9 @@ END
 "$PROGRAM" extreme --batch $max > out
 expect_equal "$(count_of "shim $max")" 85070591730234615847396907784232501249
 expect_equal "$(figures_of "shim $max")" '100.0000% 9,223,372,036,854,775,807.00'
+
+# The largest tolerance leaves -1 and 0 to aim for, and the shim misses both.
+echo "tolerance $max" >> extreme
+"$PROGRAM" extreme > out
+expect_equal "$(grep '^Aim for' out)" "Aim for: -1 to 0 microns (shim tolerance $max)"
+expect_equal "$(count_of unfixable)" 85070591730234615847396907784232501249
