@@ -61,6 +61,7 @@ Add `--batch 250` for the demand in 250 assemblies, `--stock 1` to try another l
 | `catalog THICKNESS...` | The shims that can be bought. Repeat the line for a long catalog. |
 | `stock COUNT` | The most thicknesses to stock. |
 | `prefer thinnest`, `thickest` or `centered` | Which shim an assembly gets if several fit. `centered` leaves the gap nearest the middle of what's allowed, and takes the thinner shim in a tie. It also chooses among sets of shims that are equally good. |
+| `tolerance MICRONS` | Optional. Any shim may be this much thicker or thinner than it's marked. It's 0 otherwise, and at most half the allowed gap's width. |
 | `shelf THICKNESS COUNT` | Optional. Pieces that you already have, whether or not the catalog has that thickness. Counts for one thickness add up. |
 | `pack COUNT` | Optional. Shims are sold in packs of this many, or else singly. |
 | `add NAME`, `subtract NAME` | A part that widens or narrows the gap. |
@@ -69,6 +70,19 @@ Add `--batch 250` for the demand in 250 assemblies, `--stock 1` to try another l
 The shims to stock rescue the most assemblies, with as few thicknesses as can do that. Of the sets that are left, `thickest` takes the one whose thinnest shim is thickest, then whose next shim is, and so on, and `thinnest` does the opposite. `centered` takes the one whose shimmed assemblies end nearest the middle of the allowed gap in total, and then the thinnest.
 
 Lengths are whole microns, and `#` starts a comment. The final gap is the parts that add, less those that subtract, less at most one shim. The odds assume that each part is picked at random from its measured pieces. Combinations are exact, while odds and expected demand are rounded.
+
+## Allowing for a shim's tolerance
+In the example, 78% of the assemblies end exactly on a limit, where a shim that's one micron off can fail inspection. Give the supplier's tolerance, and each limit is moved inward by that much.
+
+With `tolerance 3`, the example's report says:
+
+    Allowed gap: 40 to 60 microns
+    Aim for: 43 to 57 microns (shim tolerance 3)
+    Shims to stock (at most 2): 190 200
+
+A shim then only counts as fixing an assembly if its marked thickness brings the gap into the range to aim for, both ends included. The shims to stock, the outcomes, the demand and the order all follow from that, and here 76.8% are fixed. The middle of the gap doesn't move.
+
+An assembly that's already within the allowed gap, say at 41 or 59, still needs no shim. It has none that could be off.
 
 ## Ordering for a batch
 Expected demand is only an average. `--order PERCENT` says what to buy to be that sure of running out of no stocked thickness. PERCENT is above 0 and at most 100, with up to two decimals, and the batch can be at most 10,000.
@@ -102,7 +116,8 @@ These hold of the plan that's worked out for any design, if the command gives an
 - No equally good set of that size suits the preference better.
 - The preference never changes how many assemblies are fixed, or how many thicknesses are stocked.
 - Each chosen shim is listed once, thinnest first, and at least one assembly gets it.
-- Each assembly is credited to one outcome. If it's good as it is, it gets no shim. Otherwise it gets the preferred one of the stocked shims that bring it within the allowed gap, and is unfixable only if none does. Deciding that always ends, and never crashes.
+- Each assembly is credited to one outcome. If it's within the allowed gap as it is, it gets no shim, whatever the tolerance. Otherwise it gets the preferred one of the stocked shims that bring it into the range to aim for, and is unfixable only if none does. Deciding that always ends, and never crashes.
+- An assembly that's given a shim ends within the allowed gap, for each whole-micron thickness in that shim's tolerance, including the thinnest and the thickest.
 - The assemblies that get the listed shims, and those that need none, add up to all that are fixed.
 
 These hold of the order that's worked out from a plan, in the same way (src/order.stet and src/shortage.stet):
@@ -118,8 +133,9 @@ Rounding is proved by itself, for counts of any size (src/rounding.stet):
 - A share is rounded half up. It comes out as 0 or as the whole only if it's exactly that, and one that would merely round to either is given as a bound. Which numbers are passed in, the number of decimal places, and writing the digits and the sign are only tested.
 
 ## What's only tested
-- Reading the design and the options, including the percent, and adding up the `shelf` lines. Generated designs have to read back as they were written, with any mix of line endings.
-- Printing, including which outcome is shown beside each gap. On small designs, every word and figure is compared with a model that builds every assembly and tries every set of shims. Fixed cases cover the layout, counts past 128 bits, and the example above.
+- Reading the design and the options, including the percent and the tolerance, and adding up the `shelf` lines. Generated designs have to read back as they were written, with any mix of line endings.
+- Printing, including which outcome is shown beside each gap, and the `Aim for` line. On small designs, every word and figure is compared with a model that builds every assembly and tries every set of shims. Fixed cases cover the layout, counts past 128 bits, and the example above.
+- That `tolerance 0` prints the same report as no tolerance.
 - Each part's name, and its smallest and largest size.
 - Printing the order, and which thicknesses are on the shelf but not stocked. On small designs and batches, every word and figure is compared with the model.
 - That a run ends without a crash.
@@ -128,7 +144,7 @@ Rounding is proved by itself, for counts of any size (src/rounding.stet):
 Indexes, overflow, that there's at least one combination to divide by, and that no count of combinations or batches in an order goes below 0. If one of these checks fails, the command stops.
 
 ## Speed
-60 parts of 100 sizes each, with a catalog of 10,000 shims, take about a second and 15 MB, with any preference, and also with `gap 0 1000`. A test runs that design, but its time and memory were measured by hand.
+60 parts of 100 sizes each, with a catalog of 10,000 shims, take about a second and 15 MB, with any preference, and also with `gap 0 1000` or a tolerance. A test runs that design, but its time and memory were measured by hand.
 
 With `--order`, that design takes about a second in all for a batch of 1,000, and about 17 seconds for 10,000. Ten parts of 60 pieces take about a second for a batch of 10,000, with up to 50 thicknesses stocked. Each stays under 15 MB.
 

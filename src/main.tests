@@ -96,6 +96,13 @@ test "the order in README.md prints what it says" with scenarios {
   })
 }
 
+test "the tolerance in README.md prints what it says" with scenarios {
+  expected = readme_sample("With `tolerance 3`, the example's report says:")
+  with_tool(() => {
+    expect run_command("-", input: turbine + "tolerance 3").stdout.contains(expected)
+  })
+}
+
 test "the stated preference is the one that's printed and credited" with scenarios {
   // Only shim 10 fits a gap of 11, and only shim 14 one of 24. Both fit 14 and 20.
   ring = "gap 0 10\ncatalog 10 14\nstock 2\nadd Ring\n11 1\n14 2\n20 3\n24 4\n"
