@@ -108,10 +108,12 @@ The risk that you accept, here 5%, is shared equally among the stocked thickness
 Assemblies are taken as independent: each is drawn afresh, with the exact odds. If a batch's parts come from one lot that runs large or small, the real risk may be higher. An assembly calls only for the shim that it's credited to, even if another would fit.
 
 ## What's proved
-These hold of the plan that's worked out for any design, if the command gives an answer. They begin once the design has been read, and stop before the plan is turned into text. See src/plan.stet, src/prefer.stet and src/fit.stet.
+The proofs cover the calculation, for any design, whenever the command gives an answer. Reading your design and options, and printing the answer, are only tested.
+
+For the gaps and the shims to stock (src/plan.stet, src/prefer.stet and src/fit.stet):
 - Each gap's count is the exact number of combinations that give it. Every gap that the parts can give is listed once, narrowest first, and no other is.
 - Fixed and unfixable assemblies add up to all combinations.
-- Each part's Pieces is the sum of its counts, and they multiply to that same total.
+- Each part's Pieces is the sum of its counts. The Pieces of all the parts multiply to the number of combinations.
 - The chosen shims come from the catalog and keep to the stock limit. No other such set rescues more, and no smaller one rescues as many.
 - No equally good set of that size suits the preference better.
 - The preference never changes how many assemblies are fixed, or how many thicknesses are stocked.
@@ -120,20 +122,20 @@ These hold of the plan that's worked out for any design, if the command gives an
 - An assembly that's given a shim ends within the allowed gap, for each whole-micron thickness in that shim's tolerance, including the thinnest and the thickest.
 - The assemblies that get the listed shims, and those that need none, add up to all that are fixed.
 
-These hold of the order that's worked out from a plan, in the same way (src/order.stet and src/shortage.stet):
+For an order, where each chance assumes that assemblies are independent (src/order.stet and src/shortage.stet):
 - Each stocked thickness has one row. Its Need is the fewest pieces whose exact chance of running out is at most its share of the risk.
-- Its Shelf is the design's total for that thickness, and Buy is the fewest pieces, in whole packs, that bring that up to Need.
+- Its Buy is the fewest pieces, in whole packs, that bring that thickness's Shelf up to at least Need. Adding up the `shelf` lines to get Shelf is only tested.
 - Its Risk is the exact chance of running out with Shelf plus Buy, rounded as below.
 - With Shelf plus Buy in hand, the chances of running out of each stocked thickness add up to no more than the accepted risk.
-- No pack too many is bought. With one fewer, that thickness's chance would be above its share.
+- No pack too many is bought. With one fewer, the chance of running out of that thickness would be above its share of the risk.
 
-The shelf and the pack size never change the plan, or the text of the rest of the report (src/report.stet). That `--order` only adds to what's printed is only tested.
+The shelf and the pack size change nothing in the report but the order (src/report.stet). It's only tested that `--order` itself leaves the rest of the report alone.
 
-Rounding is proved by itself, for counts of any size (src/rounding.stet):
-- A share is rounded half up. It comes out as 0 or as the whole only if it's exactly that, and one that would merely round to either is given as a bound. Which numbers are passed in, the number of decimal places, and writing the digits and the sign are only tested.
+For rounding, with counts of any size (src/rounding.stet):
+- A figure is rounded half up, but comes out as 0, 100% or the whole batch only if it's exactly that. One that's merely very close is marked, as in `<0.0001%` or `>99.9999%`. It's only tested that the Odds and Expected columns round the right counts, to the right number of decimals.
 
 ## What's only tested
-- Reading the design and the options, including the percent and the tolerance, and adding up the `shelf` lines. Generated designs have to read back as they were written, with any mix of line endings.
+- Reading the design and the options, including the percent, the tolerance and `--stock`. Generated designs have to read back as they were written, with any mix of line endings.
 - Printing, including which outcome is shown beside each gap, and the `Aim for` line. On small designs, every word and figure is compared with a model that builds every assembly and tries every set of shims. Fixed cases cover the layout, counts past 128 bits, and the example above.
 - That `tolerance 0` prints the same report as no tolerance.
 - Each part's name, and its smallest and largest size.
