@@ -103,6 +103,18 @@ test "the tolerance in README.md prints what it says" with scenarios {
   })
 }
 
+test "a Windows-1251 comment isn't cut short at the bytes of NEL" with scenarios {
+  // These are "# партия В… 30050 40" and "# партии В…Д".
+  comment = each(
+    concat(["# ", [u8(0xef), 0xe0, 0xf0, 0xf2, 0xe8, 0xff, ' ', 0xc2, 0x85], " 30050 40\n"]),
+    concat(["# ", [u8(0xef), 0xe0, 0xf0, 0xf2, 0xe8, 0xe8, ' ', 0xc2, 0x85, 0xc4], "\n"]),
+  )
+  with_tool(() => {
+    expect run_command("-", input: concat([turbine, comment]))
+      == CommandResult { stdout: readme_sample("That prints:") }
+  })
+}
+
 test "the stated preference is the one that's printed and credited" with scenarios {
   // Only shim 10 fits a gap of 11, and only shim 14 one of 24. Both fit 14 and 20.
   ring = "gap 0 10\ncatalog 10 14\nstock 2\nadd Ring\n11 1\n14 2\n20 3\n24 4\n"
