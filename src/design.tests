@@ -75,16 +75,9 @@ type Parts = List<(Direction, Measurements)> where 1 <= it.size <= 4
 type Catalog = List<Thickness> where 1 <= it.size <= 6
 
 // Everything that Unicode says must end a line, so an editor may show it that way.
-const line_endings: List<Text> = [
-  "\n",
-  "\r\n",
-  "\r",
-  "\u{b}",
-  "\u{c}",
-  "\u{85}",
-  "\u{2028}",
-  "\u{2029}",
-]
+const line_endings: List<Text> = ascii_endings + utf8_endings
+const ascii_endings: List<Text> = ["\n", "\r\n", "\r", "\u{b}", "\u{c}"]
+const utf8_endings: List<Text> = ["\u{85}", "\u{2028}", "\u{2029}"]
 
 // Ends each line in its own way, as if it were pasted from elsewhere, and gives some a comment.
 fn laid_out(lines: [Str]) -> Text {
@@ -135,6 +128,52 @@ test "no bad line is overlooked or misnumbered, however lines end" (position: u8
   at = Int(position) % (lines.size + 1)
   lines.insert(at, "oops")
   expect refusal(laid_out(lines)) == Invalid { line: at + 1, problem: :unknown_line }
+}
+
+// Each of these would show if it were read as a line of the design.
+const telltales: List<Text> = [" 90 1 ", "add Ring ", "catalog 7 ", "stock 1 ", "oops "]
+
+// Makes a comment of these scraps, each followed by a telltale.
+fn comment_of(scraps: [List<u8>]) -> List<u8> {
+  concat(["#", scraps.flat_map(scrap => concat([scrap, sim.one_of(telltales)]))])
+}
+
+test "a UTF-8 comment may hold any character but a line ending" (characters: List<Char>) {
+  scraps = characters.map(each => "{each}").filter(each => not line_endings.has(each))
+  comment = comment_of(scraps.map(scrap => copy scrap.bytes))
+  written = valid.lines().flat_map(line => concat([line, comment, sim.one_of(line_endings)]))
+  expect parse(written) == parse(valid)
+}
+
+type InlineByte = u8 where it < '\n' or it > '\r'
+
+// Between ASCII characters, this is never UTF-8.
+type StrayByte = u8 where it >= 0x80
+
+test "one stray byte on any line lets every comment hold anything but an ASCII line ending" (
+  bytes: List<InlineByte>,
+  stray: StrayByte,
+) {
+  scraps = bytes.map(byte => List.filled(1, u8(byte))) + utf8_endings.map(each => copy each.bytes)
+  var lines = valid.lines().map(line => {
+    concat([line, comment_of(List.filled_by(Sim.below(6), _ => sim.one_of(scraps)))])
+  })
+
+  lines[Sim.below(lines.size)].push(stray)
+  written = lines.flat_map(line => concat([line, sim.one_of(ascii_endings)]))
+  expect parse(written) == parse(valid)
+  expect refusal(concat([written, "oops"])) == Invalid { line: 7, problem: :unknown_line }
+}
+
+test "NEL, LS or PS anywhere outside a comment is refused, in a design that isn't UTF-8" {
+  ending = each(utf8_endings)
+  stray = concat(["#", [u8(0xb5)], "\n"])
+  for at in 0..=valid.size {
+    written = concat([valid[..at], ending, valid[at..]])
+    line = valid[..at].count("\n") + 1
+    expect refusal(written + stray)?.line == line
+    expect refusal(stray + written)?.line == line + 1
+  }
 }
 
 test "a bad line is refused, with its number" {
