@@ -18,6 +18,7 @@
 12. Ordering, the shelf and the pack size never change the rest of the report.
 13. An assembly that's given a shim ends within the allowed gap, wherever in its tolerance that shim's real thickness lies.
 14. With no tolerance, or one of 0, every report is what it was before there was such a setting, and as fast.
+15. Nothing between a `#` and the end of its line is ever read as a size, a part or a setting.
 
 ## Other rules
 - Both ends of the allowed gap are allowed.
@@ -35,7 +36,7 @@
 - A part's name is the rest of its line, even if that ends in numbers, as in `add Ring 12 9`. It's shown with one space between its words and no comment, and a control character in it is escaped as in an error message.
 - Odds and demand are rounded half up, each by itself, so a column may not add up in its last digit. A figure is never rounded to 0 or to the whole: it gets a sign, as in `<0.0001%` or `>99.9999%`.
 - A design needs at least one part and a catalog, and exactly one each of `gap`, `stock` and `prefer`, in any order. It may have one `tolerance`. It may also have one `pack` and any number of `shelf` lines, which are checked even without `--order`. A part's sizes have to follow it with no setting in between.
-- A line ends at LF, CR LF or CR, or at any other of Unicode's line endings (VT, FF, NEL, LS and PS), and a file may mix them. Each counts toward the line number in a message. A comment needn't be UTF-8.
+- Just what ends a line, by README.md's rule, counts toward the line number in a message. In a design that isn't UTF-8 throughout, NEL, LS or PS is a mistake even in a part's name or on a line that's otherwise blank.
 - A size may be listed twice, and its counts add up. A count may be 0, but each part needs at least one piece. A repeated catalog thickness counts once.
 - Parts may share a name. To use a part twice in the stack, list it twice, and each is picked independently.
 - Sizes can't be negative, and a shim is at least 1 micron thick. Each number in a design has to fit in a signed 64-bit integer, and may have a plus sign or leading zeros. The number of combinations has no limit, and a thickness's `shelf` counts may add up past 64 bits.

@@ -71,6 +71,15 @@ The shims to stock rescue the most assemblies, with as few thicknesses as can do
 
 Lengths are whole microns, and `#` starts a comment. The final gap is the parts that add, less those that subtract, less at most one shim. The odds assume that each part is picked at random from its measured pieces. Combinations are exact, while odds and expected demand are rounded.
 
+### Line endings and encodings
+A design is UTF-8, but its comments needn't be. LF, CR LF, CR, VT and FF end a line in every design, and may be mixed. NEL, LS and PS end a line only in a design that's valid UTF-8 throughout, comments included. In any other design, their bytes are ordinary text inside a comment, and outside one they're a mistake: exit 1, with that line's number.
+
+The limit of this rule is that it goes by the bytes, and can't know which encoding you meant:
+- A design in another encoding may happen to be valid UTF-8. In Windows-1251, `В…` has the bytes of NEL. If that's the only text that isn't ASCII, as with `# lot В… 30050 40`, it ends the line, and the 40 pieces are counted.
+- One byte that isn't UTF-8, anywhere in a design, stops NEL, LS and PS from ending any comment. The comment then runs on to the next of the other endings, and what's between goes unread.
+
+Saving the whole design as UTF-8 avoids both.
+
 ## Allowing for a shim's tolerance
 In the example, 78% of the assemblies end exactly on a limit, where a shim that's one micron off can fail inspection. Give the supplier's tolerance, and each limit is moved inward by that much.
 

@@ -24,6 +24,7 @@ pub data Design {
 
 pub table Problem   | message: Str {
   not_utf8          | "this isn't UTF-8 text"
+  stray_ending      | "NEL, LS and PS only end a line if the whole design is UTF-8 text"
   unknown_line      | "expected gap, catalog, stock, prefer, tolerance, shelf, pack, add, subtract, or a size and its count"
   too_large         | "a number doesn't fit in 64 bits"
   bad_gap           | "expected `gap LOW HIGH`, in whole microns"
@@ -78,12 +79,17 @@ pub fn parse(input: [u8]) -> Design {
   draft.finish()
 }
 
-// Turns each of Unicode's line endings into LF. A comment or a name runs to the end of its line, so
-// it would swallow the next one if an ending were missed.
+// NEL, LS and PS. Their bytes are ordinary text in other encodings, so they only end a line in a
+// design that's UTF-8 throughout.
+const utf8_only_endings: List<Text> = ["\u{85}", "\u{2028}", "\u{2029}"]
+
+// Turns each of the design's line endings into LF. A comment or a name runs to the end of its line,
+// so it would swallow the next one if an ending were missed.
 fn with_line_feeds(input: [u8]) -> List<u8> {
   var text = input.replace("\r\n", "\n")
-  for ending in ["\r", "\u{b}", "\u{c}", "\u{85}", "\u{2028}", "\u{2029}"] {
-    text = text.replace(ending, "\n")
+  for ending in ["\r", "\u{b}", "\u{c}"] { text = text.replace(ending, "\n") }
+  if input.utf8() is not none {
+    for ending in utf8_only_endings { text = text.replace(ending, "\n") }
   }
 
   text
@@ -92,6 +98,7 @@ fn with_line_feeds(input: [u8]) -> List<u8> {
 fn Draft.read_line(edit self, line: Int, bytes: [u8]) {
   (before_comment, _) = bytes.cut('#')
   text = before_comment.utf8() else fail Problem.not_utf8
+  if utf8_only_endings.any(ending => text.contains(ending)) { fail Problem.stray_ending }
   words = text.words().list()
   first = words.first() else return
   if Direction.from_name(first) is some(direction) {

@@ -171,8 +171,8 @@ test "NEL, LS or PS anywhere outside a comment is refused, in a design that isn'
   for at in 0..=valid.size {
     written = concat([valid[..at], ending, valid[at..]])
     line = valid[..at].count("\n") + 1
-    expect refusal(written + stray)?.line == line
-    expect refusal(stray + written)?.line == line + 1
+    expect refusal(written + stray) == Invalid { line, problem: :stray_ending }
+    expect refusal(stray + written) == Invalid { line: line + 1, problem: :stray_ending }
   }
 }
 

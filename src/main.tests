@@ -115,6 +115,24 @@ test "a Windows-1251 comment isn't cut short at the bytes of NEL" with scenarios
   })
 }
 
+test "NEL, LS and PS end a line only in a design that's UTF-8 throughout" with scenarios {
+  settings = "gap 40 60\ncatalog 200\nstock 1\nprefer centered\n"
+  housing = "add Housing\n250 1 # партия В… 300 40\n"
+    + "# first\u{85}251 2\n# second\u{2028}252 4\n# third\u{2029}253 8\n"
+  stray = concat(["# ", [u8(0xb5)], "m\n"])
+  with_tool(() => {
+    expect run_command("- --summary", input: settings + housing).stdout.lines()[1]
+      == "    15       250      253  add Housing"
+    expect run_command("- --summary", input: concat([settings, housing, stray])).stdout.lines()[1]
+      == "     1       250      250  add Housing"
+    expect run_command("-", input: concat([settings, "add Housing\u{2028}250 1\n251 2\n", stray]))
+      == CommandResult {
+        exit_code: 1,
+        stderr: "shims: line 5: NEL, LS and PS only end a line if the whole design is UTF-8 text\n",
+      }
+  })
+}
+
 test "the stated preference is the one that's printed and credited" with scenarios {
   // Only shim 10 fits a gap of 11, and only shim 14 one of 24. Both fit 14 and 20.
   ring = "gap 0 10\ncatalog 10 14\nstock 2\nadd Ring\n11 1\n14 2\n20 3\n24 4\n"
