@@ -559,6 +559,21 @@ test "there's nothing to order if nothing is stocked" with scenarios {
   })
 }
 
+test "an order says how many assemblies it doesn't cover" with scenarios {
+  with_tool(() => {
+    expect order_text(turbine + "tolerance 3", "shelf 170 4\n", "--summary --batch 40", "100")
+      == """
+        Order for a batch of 40, 100.00% sure, in packs of 1:
+        Shim  Need  Shelf  Buy     Risk
+         190    40      0   40  0.0000%
+         200    40      0   40  0.0000%
+        Not covered: 9.28 expected to be unfixable
+        On the shelf but not stocked: 170
+
+        """
+  })
+}
+
 test "an order holds the largest shelf and pack" with scenarios {
   most = Int.max_value()
   supplies = "shelf 180 {most}\n".repeat(3) + "shelf 210 5\nshelf {most} 1\npack {most}\n"
