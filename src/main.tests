@@ -574,6 +574,28 @@ test "an order says how many assemblies it doesn't cover" with scenarios {
   })
 }
 
+test "a single combination decides whether an order covers everything" with scenarios {
+  housing = "gap 40 60\ncatalog 100\nstock 1\nprefer thinnest\nadd Housing\n"
+
+  // Of more than 2^1200 combinations, just one has all 20 spacers at 1 micron.
+  spacers = "add Spacer\n0 {Int.max_value()}\n1 1\n".repeat(20)
+  cases: List<(Int, List<Text>)> = [
+    (140, []),
+    (141, ["Not covered: <0.01 expected to be unfixable"]),
+    (120, ["Not covered: >1.99 expected to be unfixable"]),
+    (119, ["Not covered: 2.00 expected to be unfixable"]),
+    (40, []),
+    (41, ["Not covered: <0.01 expected to be unfixable"]),
+  ]
+  with_tool(() => {
+    for (size, expected) in cases {
+      lines =
+        unpadded_lines(order_text("{housing}{size} 1\n{spacers}", "", "--summary --batch 2", "100"))
+      expect lines.filter(line => line.starts_with("Not covered")) == expected
+    }
+  })
+}
+
 test "an order holds the largest shelf and pack" with scenarios {
   most = Int.max_value()
   supplies = "shelf 180 {most}\n".repeat(3) + "shelf 210 5\nshelf {most} 1\npack {most}\n"
@@ -737,6 +759,13 @@ fn compare_order_with_model(
   for shim in stocked {
     count = gaps.count(gap => shop.shim_for(gap, stocked, preference.name) == shim)
     lines.push(buyer.row(shim, count, gaps.size, stocked.size))
+  }
+
+  unfixable =
+    gaps.count(gap => not shop.accepts(gap) and not stocked.any(shim => shop.fixes(gap, shim)))
+  if unfixable > 0 {
+    expected = model.figure(unfixable, gaps.size, buyer.batch, 2)
+    lines.push("Not covered: {expected} expected to be unfixable")
   }
 
   var unstocked = "", supplies = "pack {buyer.pack}\n"
