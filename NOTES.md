@@ -19,6 +19,7 @@
 13. An assembly that's given a shim ends within the allowed gap, wherever in its tolerance that shim's real thickness lies.
 14. With no tolerance, or one of 0, every report is what it was before there was such a setting, and as fast.
 15. Nothing between a `#` and the end of its line is ever read as a size, a part or a setting.
+16. An order has the `Not covered` line exactly when some combination is unfixable, however rare.
 
 ## Other rules
 - Both ends of the allowed gap are allowed.
@@ -48,4 +49,5 @@
   - Buy is the fewest pieces, in whole packs, that bring Shelf up to at least Need.
   - Risk is the chance that the batch calls for more than Shelf plus Buy, rounded like the other odds.
 - The order follows the rest of the report, with or without `--summary`. Its counts have thousands commas, including the batch and the pack size, and its thicknesses don't. If nothing is stocked, `Nothing to order.` replaces its table.
+- The `Not covered` line comes directly below the order's table, or below `Nothing to order.` Its figure is written exactly as in the Expected column of the `unfixable` row, with any commas or sign.
 - The order's last line lists, thinnest first, each unstocked thickness with at least one piece on the shelf. It's left out if there's none.

@@ -114,6 +114,10 @@ With `--batch 40 --order 95`, the report is then followed by:
 
 The risk that you accept, here 5%, is shared equally among the stocked thicknesses. Need is the fewest pieces that keep the chance of running out within that share, and Buy brings Shelf up to at least Need in whole packs. Risk is the chance of running out with Shelf plus Buy in hand.
 
+Being sure of the shims doesn't mean that every assembly can be fixed. If any combination is unfixable, however rare, the order says how many of the batch are expected to be. With `tolerance 3`, this one has a line below its table:
+
+    Not covered: 9.28 expected to be unfixable
+
 Assemblies are taken as independent: each is drawn afresh, with the exact odds. If a batch's parts come from one lot that runs large or small, the real risk may be higher. An assembly calls only for the shim that it's credited to, even if another would fit.
 
 ## What's proved
@@ -137,6 +141,8 @@ For an order, where each chance assumes that assemblies are independent (src/ord
 - Its Risk is the exact chance of running out with Shelf plus Buy, rounded as below.
 - With Shelf plus Buy in hand, the chances of running out of each stocked thickness add up to no more than the accepted risk.
 - No pack too many is bought. With one fewer, the chance of running out of that thickness would be above its share of the risk.
+
+The `Not covered` line is made exactly when some combination is unfixable (src/report.stet). Its words, its figure and its place in the order are only tested.
 
 The shelf and the pack size change nothing in the report but the order (src/report.stet). It's only tested that `--order` itself leaves the rest of the report alone.
 

@@ -48,7 +48,8 @@ fn main() -> u8 {
     print(report.part_table(given, planned) + "\n")
     print(report.summary(given, planned, options.batch))
     if options.order is some(confidence) {
-      print("\n" + report.order_table(order.order_for(given, planned, options.batch, confidence)))
+      ordered = order.order_for(given, planned, options.batch, confidence)
+      print("\n" + report.order_table(planned, ordered))
     }
   }) catch e {
     return report_error(lost_output, "the output is incomplete: {e}")

@@ -522,12 +522,14 @@ test "a risk equal to the share is acceptable, and one a hair above it isn't" wi
       Order for a batch of 2, 75.00% sure, in packs of 1:
       Shim  Need  Shelf  Buy      Risk
        100     1      0    1  25.0000%
+      Not covered: 0.50 expected to be unfixable
 
       """
     expect order_text(housing + over_half, "", "--summary --batch 2", "75") == """
       Order for a batch of 2, 75.00% sure, in packs of 1:
       Shim  Need  Shelf  Buy     Risk
        100     2      0    2  0.0000%
+      Not covered: 1.00 expected to be unfixable
 
       """
   })
@@ -553,6 +555,7 @@ test "there's nothing to order if nothing is stocked" with scenarios {
       == """
         Order for a batch of 40, 90.00% sure, in packs of 5:
         Nothing to order.
+        Not covered: 40.00 expected to be unfixable
         On the shelf but not stocked: 210
 
         """
@@ -571,6 +574,28 @@ test "an order says how many assemblies it doesn't cover" with scenarios {
         On the shelf but not stocked: 170
 
         """
+  })
+}
+
+test "what isn't covered is written as in the Expected column, with commas or a sign"
+    with scenarios {
+  all_lost = "gap 40 60\ncatalog 1 180 1 200\nstock 2\nprefer centered\nadd Housing\n1230 1"
+  one_lost =
+    "gap 40 60\ncatalog 100\nstock 1\nprefer thinnest\nadd Housing\n50 50000\n150 49999\n400 1"
+  with_tool(() => {
+    expect order_text(all_lost, "", "", "95") == """
+      Order for a batch of 1,000, 95.00% sure, in packs of 1:
+      Nothing to order.
+      Not covered: 1,000.00 expected to be unfixable
+
+      """
+    expect order_text(one_lost, "", "--summary --batch 10", "90") == """
+      Order for a batch of 10, 90.00% sure, in packs of 1:
+      Shim  Need  Shelf  Buy     Risk
+       100     7      0    7  5.4680%
+      Not covered: <0.01 expected to be unfixable
+
+      """
   })
 }
 

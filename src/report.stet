@@ -34,6 +34,8 @@ fn decimal(units: Nat, places: Size) -> Text {
 
 fn percent(count: Nat, total: Nat) -> Text { portion(count, total, 100, 4) + "%" }
 
+fn expected_in(batch: Batch, count: Nat, total: Nat) -> Text { portion(count, total, batch, 2) }
+
 fn label(outcome: Outcome) -> Text {
   match outcome {
     :needs_no_shim => "no shim needed"
@@ -115,15 +117,15 @@ fn demand_table(planned: Plan, batch: Batch) -> Text {
     ["Outcome", "Combinations", "Odds", "Expected per {batch.with_commas()}"],
   ]
   for (name, count) in counts {
-    expected = portion(count, total, batch, 2)
+    expected = expected_in(batch, count, total)
     rows.push([name, count.decimal().with_commas(), percent(count, total), expected])
   }
 
   unicode.format_table(rows, [:left, :right, :right, :right])
 }
 
-// What to buy for a batch, and what's on the shelf that the plan won't use.
-pub fn order_table(ordered: Order) -> Text {
+// What to buy for a batch, what that won't fix, and what's on the shelf that the plan won't use.
+pub fn order_table(planned: Plan, ordered: Order) -> Text {
   var rows: List<List<Text>> = [["Shim", "Need", "Shelf", "Buy", "Risk"]]
   for row in ordered.rows {
     rows.push([
@@ -143,11 +145,21 @@ pub fn order_table(ordered: Order) -> Text {
     unicode.format_table(rows, [:right, :right, :right, :right, :right])
   }
 
+  text += not_covered(planned, ordered.batch)
   if not ordered.unstocked.is_empty() {
     text += "On the shelf but not stocked: {ordered.unstocked.map(shim => "{shim}").join(" ")}\n"
   }
 
   text
+}
+
+// An unfixable assembly calls for no shim, so an order's Risk says nothing of it. This line does.
+fn not_covered(planned: Plan, batch: Batch) -> Text {
+  claim result.is_empty() == (planned.credited.unfixable.value() == 0)
+
+  if planned.credited.unfixable.is_zero() { return "" }
+  expected = expected_in(batch, planned.credited.unfixable, planned.all_combinations())
+  "Not covered: {expected} expected to be unfixable\n"
 }
 
 // The shelf and the pack size never change the plan, or any of the report but the order.

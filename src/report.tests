@@ -17,7 +17,7 @@ test "only the impossible is 0%, and only the certain is 100%" {
 }
 
 fn expected(count: u64, total: u64, batch: Batch) -> Text {
-  portion(Nat.from_u64(count), Nat.from_u64(total), batch, 2)
+  expected_in(batch, Nat.from_u64(count), Nat.from_u64(total))
 }
 
 test "demand is rounded half up" {
