@@ -1,7 +1,9 @@
 // These tests run the real main on a simulated machine.
+import sim
 import server/scenarios { CommandResult, run_command, start_command }
 import ./fit
 import ./model
+import ./stack
 
 const by_hand = """
   gap 8 12
@@ -714,6 +716,32 @@ test "every printed word and figure matches the model" (
   batch: report.Batch,
 ) with scenarios {
   compare_with_model(parts, shop, preference, batch)
+}
+
+type Count = Int where it >= 0
+
+test "the report is the same however a part's pieces are split among lines, in any order" (
+  parts: model.SmallStack,
+  ring: List<(model.SmallSize, Count)>,
+  shop: model.Shop,
+  preference: fit.Preference,
+) with scenarios {
+  var whole: List<Text> = ["0 1"], split: List<Text> = ["0 1"]
+  for (size, count) in ring {
+    whole.push("{size} {count}")
+    share = count / (1 + Sim.below(4))
+    for pieces in [share, count - share] {
+      split.insert(Sim.below(split.size + 1), "{size} {pieces}")
+    }
+  }
+
+  above =
+    design_text(parts, shop, preference.name) + "{sim.one_of(stack.Direction.all).name} Ring\n"
+  with_tool(() => {
+    expected = run_command("- --batch 5 --order 90", input: above + whole.join("\n"))
+    expect expected.exit_code == 0
+    expect run_command("- --batch 5 --order 90", input: above + split.join("\n")) == expected
+  })
 }
 
 fn every_gap_to_15() -> List<model.SmallPart> {

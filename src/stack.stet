@@ -15,7 +15,12 @@ pub type Direction = add | subtract
 // How many pieces of a part were measured at one size.
 pub data Measurement { size: Microns, pieces: Pieces }
 
-pub data Part { name: Text, direction: Direction, measurements: List<Measurement> }
+// Each size once, smallest first. Every size is multiplied into every gap, so a repeat would cost
+// as much as a new size.
+pub type Histogram = List<Measurement>
+  where every at in 1..it.size { it[at - 1].size < it[at].size }
+
+pub data Part { name: Text, direction: Direction, measurements: Histogram }
 
 // How many combinations of pieces give one gap, before any shim goes in.
 pub data Tally { gap: Gap, count: Nat }
