@@ -20,6 +20,7 @@
 14. With no tolerance, or one of 0, every report is what it was before there was such a setting, and as fast.
 15. Nothing between a `#` and the end of its line is ever read as a size, a part or a setting.
 16. An order has the `Not covered` line exactly when some combination is unfixable, however rare.
+17. The report is the same however a part's pieces are split among its lines, and in whatever order those come.
 
 ## Other rules
 - Both ends of the allowed gap are allowed.
@@ -38,9 +39,9 @@
 - Odds and demand are rounded half up, each by itself, so a column may not add up in its last digit. A figure is never rounded to 0 or to the whole: it gets a sign, as in `<0.0001%` or `>99.9999%`.
 - A design needs at least one part and a catalog, and exactly one each of `gap`, `stock` and `prefer`, in any order. It may have one `tolerance`. It may also have one `pack` and any number of `shelf` lines, which are checked even without `--order`. A part's sizes have to follow it with no setting in between.
 - Just what ends a line, by README.md's rule, counts toward the line number in a message. In a design that isn't UTF-8 throughout, NEL, LS or PS is a mistake even in a part's name or on a line that's otherwise blank.
-- A size may be listed twice, and its counts add up. A count may be 0, but each part needs at least one piece. A repeated catalog thickness counts once.
+- A size may be listed any number of times, and its counts add up. A count may be 0, but each part needs at least one piece. A repeated catalog thickness counts once.
 - Parts may share a name. To use a part twice in the stack, list it twice, and each is picked independently.
-- Sizes can't be negative, and a shim is at least 1 micron thick. Each number in a design has to fit in a signed 64-bit integer, and may have a plus sign or leading zeros. The number of combinations has no limit, and a thickness's `shelf` counts may add up past 64 bits.
+- Sizes can't be negative, and a shim is at least 1 micron thick. Each number in a design has to fit in a signed 64-bit integer, and may have a plus sign or leading zeros. The number of combinations has no limit, and a size's counts or a thickness's `shelf` counts may add up past 64 bits.
 - Unfixable assemblies are a result and not an error, so the exit code is still 0.
 - `--order PERCENT` is above 0 and at most 100. It's digits, optionally with a point and one or two more, and may have leading zeros but no sign. Any other value is a bad option, and so is a batch above 10,000 with `--order`. Both are refused before the design is read.
 - For an order, each assembly is drawn independently, and calls only for the shim that it's credited to, even if another would fit. One that's unfixable or needs no shim calls for none.

@@ -170,4 +170,4 @@ These were measured by hand too:
 - Time and memory grow with the number of different gaps, which has no limit. A million gaps take about a second and 300 MB.
 - They also grow with the gaps times the shims that end up stocked. 20,000 of each take about 6 seconds and 400 MB, or 10 seconds with `centered`.
 - With `centered`, they grow with how many catalog shims could take each place in an equally good set. Stocking 2,500 of 5,000 shims that each rescue one assembly takes about 2 seconds and 100 MB, against 0.2 seconds with another preference.
-- Time grows with the gaps times the `SIZE COUNT` lines, even those that repeat a size. 20 parts of 10,000 pieces take about 7 seconds with a line for each piece, and 0.05 with a line for each size.
+- Time grows with the gaps times each part's different sizes. A line that repeats a size costs little more than reading it. 60 parts of 10,000 pieces in 100 sizes take about 0.9 seconds and 26 MB with a line for each piece, and 0.7 seconds with a line for each size.

@@ -64,7 +64,7 @@ type Draft {
   pack: Pack? = none,
 }
 
-type DraftPart { line: Int, part: Part }
+type DraftPart { line: Int, name: Text, direction: Direction, measurements: List<Measurement> }
 type DraftTolerance { line: Int, microns: Tolerance }
 
 pub fn parse(input: [u8]) -> Design {
@@ -112,7 +112,7 @@ fn Draft.read_line(edit self, line: Int, bytes: [u8]) {
 
 fn Draft.start_part(edit self, line: Int, direction: Direction, name: Str) {
   if name.is_empty() { fail Problem.unnamed_part }
-  @parts.push(DraftPart { line, part: Part { name, direction, measurements: [] } })
+  @parts.push(DraftPart { line, name, direction, measurements: [] })
   @is_in_part = true
 }
 
@@ -123,7 +123,7 @@ fn Draft.read_measurement(edit self, words: [Str]) {
 
   // A histogram may have empty bins.
   if pieces > 0 {
-    @parts[@parts.size - 1].part.measurements.push(Measurement { size, pieces })
+    @parts[@parts.size - 1].measurements.push(Measurement { size, pieces })
   }
 }
 
@@ -197,7 +197,7 @@ fn numbers(words: [Str], malformed: Problem) -> List<Int> {
 
 fn Draft.finish(self) -> Design {
   if @parts.is_empty() { fail missing(:no_parts) }
-  if @parts.first_where(each => each.part.measurements.is_empty()) is some(empty) {
+  if @parts.first_where(each => each.measurements.is_empty()) is some(empty) {
     fail Invalid { line: empty.line, problem: :empty_part }
   }
 
@@ -206,7 +206,7 @@ fn Draft.finish(self) -> Design {
   stock = @stock else fail missing(:no_stock)
   preference = @preference else fail missing(:no_preference)
   Design {
-    parts: @parts.map(each => each.part),
+    parts: @parts.map(each => each.finish()),
     allowed: @with_tolerance(allowed),
     catalog: @catalog,
     stock,
@@ -214,6 +214,10 @@ fn Draft.finish(self) -> Design {
     shelf: @shelf,
     pack: @pack else 1,
   }
+}
+
+fn DraftPart.finish(self) -> Part {
+  Part { name: @name, direction: @direction, measurements: stack.histogram(@measurements) }
 }
 
 // This waits for the whole design, since `tolerance` may come before or after `gap`.

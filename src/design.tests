@@ -14,7 +14,7 @@ test "reads every kind of line" {
       Part {
         name: "Shaft",
         direction: :subtract,
-        measurements: [Measurement { size: 90, pieces: 1 }, Measurement { size: 90, pieces: 2 }],
+        measurements: [Measurement { size: 90, pieces: 3 }],
       },
     ],
     allowed: Allowed { low: -5, high: 10, tolerance: 3 },
@@ -70,8 +70,9 @@ test "a number may have a plus sign or leading zeros" {
   expect parse(valid.replace("-5 10", "-05 +10")) == parse(valid)
 }
 
-type Measurements = List<Measurement> where 1 <= it.size <= 4
-type Parts = List<(Direction, Measurements)> where 1 <= it.size <= 4
+type Count = Int where it >= 1
+type Lines = List<(Microns, Count)> where 1 <= it.size <= 4
+type Parts = List<(Direction, Lines)> where 1 <= it.size <= 4
 type Catalog = List<Thickness> where 1 <= it.size <= 6
 
 // Everything that Unicode says must end a line, so an editor may show it that way.
@@ -89,6 +90,12 @@ fn laid_out(lines: [Str]) -> Text {
     .join("")
 }
 
+fn added_up(lines: Lines) -> List<Measurement> {
+  Set.of(lines.map(line => line.0)).keys().sorted().map(size => {
+    Measurement { size, pieces: lines.filter(line => line.0 == size).sum(line => i128(line.1)) }
+  })
+}
+
 test "a design reads back as it was written, wherever its settings are and however lines end" (
   measured: Parts,
   allowed: Allowed,
@@ -98,11 +105,13 @@ test "a design reads back as it was written, wherever its settings are and howev
   shelved: (Thickness, Size),
   pack: Pack,
 ) {
-  parts =
-    measured.map(((direction, measurements)) => Part { name: "Ring 2", direction, measurements })
-  var blocks = parts.map(part => {
-    sizes = part.measurements.map(each => "{each.size} {each.pieces}")
-    "{part.direction.name} {part.name}\n{sizes.join("\n")}"
+  parts = measured.map(((direction, lines)) => {
+    Part { name: "Ring 2", direction, measurements: added_up(lines) }
+  })
+
+  var blocks = measured.map(((direction, lines)) => {
+    sizes = lines.map(((size, count)) => "{size} {count}")
+    "{direction.name} Ring 2\n{sizes.join("\n")}"
   })
 
   settings: List<Text> = [

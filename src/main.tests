@@ -254,6 +254,27 @@ test "a part's pieces are exact past 64 bits" with scenarios {
   })
 }
 
+test "a repeated size's counts add up exactly, even past 64 bits" with scenarios {
+  most = Int.max_value()
+  given = "gap 40 60\ncatalog 100 200\nstock 1\nprefer thinnest\nadd Housing\n"
+    + "1250 {most}\n1150 {most}\n1250 {most}\n1150 {most}\n1300 0\n1250 {most}\n1150 1\n"
+    + "subtract Disk\n1000 1\n1005 1\n1000 1\n1000 1\n"
+  with_tool(() => {
+    expect run_command("-", input: given).stdout.starts_with("""
+      Gap                Combinations      Odds  Outcome
+      145  18,446,744,073,709,551,615  10.0000%  unfixable
+      150  55,340,232,221,128,654,845  30.0000%  unfixable
+      245  27,670,116,110,564,327,421  15.0000%  shim 200
+      250  83,010,348,331,692,982,263  45.0000%  shim 200
+
+                          Pieces  Smallest  Largest  Part
+      46,116,860,184,273,879,036      1150     1250  add Housing
+                               4      1000     1005  subtract Disk
+
+      """)
+  })
+}
+
 test "a control character in a name is escaped, and nothing else is" with scenarios {
   with_tool(() => {
     for (name, shown) in [

@@ -1,5 +1,5 @@
 // The parts of a stack, and how many combinations of them give each gap.
-import big { Nat }
+import big { Integer, Nat }
 
 part proofs/stack
 
@@ -7,13 +7,17 @@ part proofs/stack
 pub type Gap = i128
 
 pub type Microns = Int where it >= 0
-pub type Pieces = Int where it >= 1
+
+// It's wider than a count in the design, so that adding those up can't overflow.
+pub type Pieces = i128 where it >= 1
 
 // Whether a part's size widens the gap or narrows it.
 pub type Direction = add | subtract
 
 // How many pieces of a part were measured at one size.
 pub data Measurement { size: Microns, pieces: Pieces }
+
+fn Measurement.count(self) -> Nat { Integer.from_i128(@pieces).magnitude }
 
 // Each size once, smallest first. Every size is multiplied into every gap, so a repeat would cost
 // as much as a new size.
@@ -63,6 +67,19 @@ pub spec fn product(counts: [Nat]) -> Int {
   product(counts[..counts.size - 1]) * last.value()
 }
 
+// Adds up the pieces of each size, from lines that may repeat a size and come in any order.
+pub fn histogram(lines: [Measurement]) -> Histogram {
+  var by_size = Map<Microns, Pieces>()
+  for line in lines {
+    by_size[line.size] = (by_size.get(line.size) else 0) + line.pieces
+  }
+
+  var merged =
+    by_size.entry_list().map(entry => Measurement { size: entry.key, pieces: entry.value })
+  merged.sort_by(each => each.size)
+  merged
+}
+
 // How many pieces of each part were measured.
 pub fn count_pieces(parts: [Part]) -> List<Nat> {
   claim result.size == parts.size
@@ -75,7 +92,7 @@ pub fn count_pieces(parts: [Part]) -> List<Nat> {
   var counts = List<Nat>()
   for part in parts {
     var count = Nat.zero()
-    for each in part.measurements { count = count.add(Nat.from_u64(u64(each.pieces))) }
+    for each in part.measurements { count = count.add(each.count()) }
     counts.push(count)
   }
 
@@ -153,7 +170,7 @@ fn with_part(counts: Map<Gap, Nat>, part: Part) -> Map<Gap, Nat> {
       :subtract => -measurement.size
     }
 
-    add_shifted(edit next, counts, shift, Nat.from_u64(u64(measurement.pieces)))
+    add_shifted(edit next, counts, shift, measurement.count())
   }
 
   next

@@ -1,7 +1,7 @@
 import ./model
 
 fn part_of(direction: Direction, sizes: [(Int, Int)]) -> Part {
-  measurements = sizes.map(((size, pieces)) => Measurement { size, pieces })
+  measurements = histogram(sizes.map(((size, pieces)) => Measurement { size, pieces }))
   Part { name: "part", direction, measurements }
 }
 
@@ -29,7 +29,7 @@ test "gaps outgrow 64 bits" {
 
 test "matches building every assembly" (small: model.SmallStack) {
   parts = small.map(part => {
-    measurements = part.sizes.map(((size, pieces)) => Measurement { size, pieces })
+    measurements = histogram(part.sizes.map(((size, pieces)) => Measurement { size, pieces }))
     Part { name: "part", direction: if part.adds { :add } else { :subtract }, measurements }
   })
 
