@@ -289,6 +289,17 @@ test "a control character in a name is escaped, and nothing else is" with scenar
   })
 }
 
+test "a space between a thickness's thousands shows in the report" with scenarios {
+  given = "gap 40 60\ncatalog 1 180 1 200\nstock 2\nprefer centered\nadd Housing\n1230 1\n"
+  with_tool(() => {
+    expect run_command("-", input: given).stdout.lines()[6..9] == [
+      "Allowed gap: 40 to 60 microns",
+      "Catalog: 1 to 200 microns (3 in all)",
+      "Shims to stock (at most 2): none",
+    ]
+  })
+}
+
 test "--summary leaves out the gaps" with scenarios {
   with_tool(() => {
     expect run_command("in --summary") == CommandResult { stdout: summary_by_hand }
