@@ -917,7 +917,9 @@ fn model_lines(
     lines.push("Aim for: {aim} microns (shim tolerance {shop.tolerance})")
   }
 
+  offered = List.filled_by(20, at => at + 1).filter(shim => shop.catalog.any(each => each == shim))
   lines += [
+    "Catalog: {offered[0]} to {offered[offered.size - 1]} microns ({offered.size} in all)",
     "Shims to stock (at most {shop.stock}): {listed}",
     instruction(preference),
     "",
