@@ -17,7 +17,7 @@
 11. I never buy a pack too many: with one fewer, that thickness's chance of running out would be above its share.
 12. Ordering, the shelf and the pack size never change the rest of the report.
 13. An assembly that's given a shim ends within the allowed gap, wherever in its tolerance that shim's real thickness lies.
-14. With no tolerance, or one of 0, every report is what it was before there was such a setting, and as fast.
+14. `tolerance 0` prints the same as none. Apart from the `Catalog` and `Not covered` lines, that report is what it was before there was such a setting, and as fast.
 15. Nothing between a `#` and the end of its line is ever read as a size, a part or a setting.
 16. An order has the `Not covered` line exactly when some combination is unfixable, however rare.
 17. The report is the same however a part's pieces are split among its lines, and in whatever order those come.
@@ -28,6 +28,7 @@
 - A shim fixes an assembly only if its marked thickness brings the gap into the range to aim for. That's the allowed gap with each limit moved inward by the tolerance, and both its ends are included.
 - The tolerance is a whole number of 0 or more, and is 0 if it isn't given. It may be exactly half the allowed gap's width. A larger one is a mistake on the `tolerance` line, whether that comes before or after `gap`, and is only reported if the design has no other mistake. It may be more than a shim's own thickness.
 - If the tolerance is above 0, an `Aim for` line comes directly below the allowed gap, with or without `--summary`. Its numbers have no thousands commas.
+- The `Catalog` line comes directly above `Shims to stock` in every report. Only its count has thousands commas, and a single thickness has the same form, as in `100 to 100 microns (1 in all)`.
 - An assembly takes one shim at most, which narrows its gap by the shim's thickness.
 - The stock count is a limit. A shim that would rescue nothing more isn't stocked.
 - Rescuing the most assemblies comes first, and the fewest shims second. The design's preference chooses among the sets that are left, even if they rescue different assemblies:

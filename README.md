@@ -21,6 +21,7 @@ That prints:
         40     30000    30010  subtract Seal runner
 
     Allowed gap: 40 to 60 microns
+    Catalog: 180 to 240 microns (7 in all)
     Shims to stock (at most 2): 180 210
     If several shims fit, use the one that best centers the gap.
 
@@ -32,7 +33,7 @@ That prints:
     unfixable                  0    0.0000%                0.00
     total                200,000  100.0000%            1,000.00
 
-Check the table of parts against what you measured, since a slip such as `add Ring 12 9` is read as a name, and its pieces go uncounted.
+Check the table of parts against what you measured, since a slip such as `add Ring 12 9` is read as a name, and its pieces go uncounted. Check the `Catalog` line too. It gives the thinnest shim that was read, the thickest, and how many different ones there are, so `catalog 1 180 1 200` shows as `1 to 200 microns (3 in all)`.
 
 Add `--batch 250` for the demand in 250 assemblies, `--stock 1` to try another limit, or `--summary` to leave out the gaps. The file `-` is standard input. The exit code is 1 for a mistake in the design, 2 for a bad option or an unreadable file, and 3 if the plan couldn't be written out. A closed pipe, as with `| head`, ends it quietly with 141.
 
@@ -87,6 +88,7 @@ With `tolerance 3`, the example's report says:
 
     Allowed gap: 40 to 60 microns
     Aim for: 43 to 57 microns (shim tolerance 3)
+    Catalog: 180 to 240 microns (7 in all)
     Shims to stock (at most 2): 190 200
 
 A shim then only counts as fixing an assembly if its marked thickness brings the gap into the range to aim for, both ends included. The shims to stock, the outcomes, the demand and the order all follow from that, and here 76.8% are fixed. The middle of the gap doesn't move.

@@ -33,6 +33,7 @@ const summary_by_hand = """
        4       100      110  subtract Shaft
 
   Allowed gap: 8 to 12 microns
+  Catalog: 10 to 30 microns (3 in all)
   Shims to stock (at most 2): 10 30
   If several shims fit, use the thinnest.
 
@@ -145,7 +146,7 @@ test "the stated preference is the one that's printed and credited" with scenari
       ("centered", "If several shims fit, use the one that best centers the gap.", 3, 7),
     ] {
       lines = unpadded_lines(run_command("- --summary", input: "{ring}prefer {preference}").stdout)
-      expect lines[5] == sentence
+      expect lines[6] == sentence
       expect lines.filter(line => line.starts_with("shim ")) == [
         "shim 10 {thin} {thin}0.0000% {thin}00.00",
         "shim 14 {thick} {thick}0.0000% {thick}00.00",
@@ -300,6 +301,16 @@ test "a space between a thickness's thousands shows in the report" with scenario
   })
 }
 
+test "the catalog's count is of different thicknesses, and only it has commas" with scenarios {
+  falling = List.filled_by(501, at => "{1100 - at}").join(" ")
+  rising = List.filled_by(511, at => "{100 + at}").join(" ")
+  given = "gap 40 60\ncatalog {falling}\ncatalog {rising}\nstock 1\nprefer centered\n"
+  with_tool(() => {
+    expect run_command("- --summary", input: given + "add Housing\n1100 1").stdout.lines()[4..6]
+      == ["Catalog: 100 to 1100 microns (1,001 in all)", "Shims to stock (at most 1): 1050"]
+  })
+}
+
 test "--summary leaves out the gaps" with scenarios {
   with_tool(() => {
     expect run_command("in --summary") == CommandResult { stdout: summary_by_hand }
@@ -333,6 +344,7 @@ test "a tolerance changes the shims to stock for the turbine" with scenarios {
 
     Allowed gap: 40 to 60 microns
     Aim for: 43 to 57 microns (shim tolerance 3)
+    Catalog: 180 to 240 microns (7 in all)
     Shims to stock (at most 2): 190 200
     If several shims fit, use the one that best centers the gap.
 
@@ -380,6 +392,7 @@ test "both ends of the range to aim for are included" with scenarios {
 
     Allowed gap: 40 to 60 microns
     Aim for: 43 to 57 microns (shim tolerance 3)
+    Catalog: 100 to 100 microns (1 in all)
     Shims to stock (at most 1): 100
     If several shims fit, use the thinnest.
 
@@ -419,6 +432,7 @@ test "a tolerance of half the width leaves one gap to aim for" with scenarios {
 
     Allowed gap: -4 to 4 microns
     Aim for: 0 to 0 microns (shim tolerance 4)
+    Catalog: 10 to 20 microns (3 in all)
     Shims to stock (at most 3): 10 20
     If several shims fit, use the thickest.
 
@@ -463,6 +477,7 @@ test "the order follows from the range to aim for" with scenarios {
 
     Allowed gap: 1000 to 1020 microns
     Aim for: 1002 to 1018 microns (shim tolerance 2)
+    Catalog: 100 to 110 microns (2 in all)
     Shims to stock (at most 2): 100 110
     If several shims fit, use the thinnest.
 

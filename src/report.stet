@@ -3,7 +3,7 @@ import big { Nat }
 import system
 import unicode
 import ./design { Design }
-import ./fit { Allowed, Outcome, Preference }
+import ./fit { Allowed, Outcome, Preference, Thickness }
 import ./order { Order }
 import ./plan { Plan }
 import ./rounding { Figure }
@@ -87,6 +87,7 @@ pub fn summary(given: Design, planned: Plan, batch: Batch) -> Text {
 
   """
     {limits(given.allowed)}
+    {catalog_line(given.catalog)}
     Shims to stock (at most {given.stock}): {shims}
     If several shims fit, use {describe(given.preference)}.
 
@@ -102,6 +103,13 @@ fn limits(allowed: Allowed) -> Text {
   }
 
   text
+}
+
+// What was read as the catalog, so that a slip in it shows.
+fn catalog_line(catalog: [Thickness]) -> Text {
+  (some(thinnest), some(thickest)) =
+    (catalog.min(), catalog.max()) else panic("a design with no catalog is refused when it's read")
+  "Catalog: {thinnest} to {thickest} microns ({Set.of(catalog).size.with_commas()} in all)"
 }
 
 fn demand_table(planned: Plan, batch: Batch) -> Text {
