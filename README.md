@@ -125,6 +125,10 @@ Assemblies are taken as independent: each is drawn afresh, with the exact odds. 
 ## What's proved
 The proofs cover the calculation, for any design, whenever the command gives an answer. Reading your design and options, and printing the answer, are only tested.
 
+For a part's `SIZE COUNT` lines, once they're read (src/stack.stet):
+- Each size gets exactly the sum of its counts, and no piece is lost or counted twice.
+- The sizes and counts that this gives are the same however the pieces are split among the lines, and in whatever order those come. That the printed report is then the same is only tested.
+
 For the gaps and the shims to stock (src/plan.stet, src/prefer.stet and src/fit.stet):
 - Each gap's count is the exact number of combinations that give it. Every gap that the parts can give is listed once, narrowest first, and no other is.
 - Fixed and unfixable assemblies add up to all combinations.
@@ -153,14 +157,15 @@ For rounding, with counts of any size (src/rounding.stet):
 
 ## What's only tested
 - Reading the design and the options, including the percent, the tolerance and `--stock`. Generated designs have to read back as they were written, with any mix of line endings.
-- Printing, including which outcome is shown beside each gap, and the `Aim for` line. On small designs, every word and figure is compared with a model that builds every assembly and tries every set of shims. Fixed cases cover the layout, counts past 128 bits, and the example above.
+- That nothing in a comment is read, on generated comments of any characters or bytes.
+- Printing, including which outcome is shown beside each gap, and the `Aim for` and `Catalog` lines. On small designs, every word and figure is compared with a model that builds every assembly and tries every set of shims. Fixed cases cover the layout, counts past 128 bits, and the example above.
 - That `tolerance 0` prints the same report as no tolerance.
 - Each part's name, and its smallest and largest size.
 - Printing the order, and which thicknesses are on the shelf but not stocked. On small designs and batches, every word and figure is compared with the model.
 - That a run ends without a crash.
 
 ## What's checked at run time
-Indexes, overflow, that there's at least one combination to divide by, and that no count of combinations or batches in an order goes below 0. If one of these checks fails, the command stops.
+Indexes, overflow, that a part ends up with each size once and in order, that there's at least one combination to divide by, and that no count of combinations or batches in an order goes below 0. If one of these checks fails, the command stops.
 
 ## Speed
 60 parts of 100 sizes each, with a catalog of 10,000 shims, take about a second and 15 MB, with any preference, and also with `gap 0 1000` or a tolerance. A test runs that design, but its time and memory were measured by hand.

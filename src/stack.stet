@@ -67,8 +67,20 @@ pub spec fn product(counts: [Nat]) -> Int {
   product(counts[..counts.size - 1]) * last.value()
 }
 
+pub spec fn pieces_at(measurements: [Measurement], size: Int) -> Int {
+  measurements.sum(each => if each.size == size { each.pieces } else { 0 })
+}
+
 // Adds up the pieces of each size, from lines that may repeat a size and come in any order.
 pub fn histogram(lines: [Measurement]) -> Histogram {
+  claim every each in result { each.pieces == pieces_at(lines, each.size) }
+  claim every size: Microns {
+    pieces_at(lines, size) == 0 or any each in result { each.size == size }
+  }
+
+  // No piece is lost or counted twice.
+  claim result.sum(each => each.pieces) == lines.sum(each => each.pieces)
+
   var by_size = Map<Microns, Pieces>()
   for line in lines {
     by_size[line.size] = (by_size.get(line.size) else 0) + line.pieces
@@ -78,6 +90,14 @@ pub fn histogram(lines: [Measurement]) -> Histogram {
     by_size.entry_list().map(entry => Measurement { size: entry.key, pieces: entry.value })
   merged.sort_by(each => each.size)
   merged
+}
+
+// A part is the same however its pieces are split among its lines, and in whatever order they come.
+pub proof fn only_the_pieces_matter(one: [Measurement], other: [Measurement]) {
+  require every size: Microns { pieces_at(one, size) == pieces_at(other, size) }
+  claim histogram(one) == histogram(other)
+
+  same_members_sorted(histogram(one), histogram(other), (a, b) => a.size < b.size)
 }
 
 // How many pieces of each part were measured.
