@@ -1,7 +1,7 @@
 # Notes
 
 ## Open questions about the spec
-- Should an assembly that's within the allowed gap, but outside the range to aim for, still get no shim? With `gap 40 60` and `tolerance 3`, that's a gap of 40 to 42 or 58 to 60. The ticket moves the limits inward for the whole plan, which could call it unfixable, and rule 6 forbids that for one that's good as it is. It has no shim to be off by the tolerance, so it counts as `no shim needed`, even if a stocked shim would bring it into that range.
+None.
 
 ## Rules that must always hold
 1. Each gap's count is exactly the number of ways to pick one measured piece of each part and get that gap, however large that number is.
@@ -24,7 +24,7 @@
 
 ## Other rules
 - Both ends of the allowed gap are allowed.
-- An assembly that's already within the allowed gap gets no shim, whatever the tolerance. It counts as fixed, on a line of its own.
+- An assembly that's already within the allowed gap gets no shim, even if it's outside the range to aim for and a stocked shim would bring it inside. It counts as fixed, on a line of its own.
 - A shim fixes an assembly only if its marked thickness brings the gap into the range to aim for. That's the allowed gap with each limit moved inward by the tolerance, and both its ends are included.
 - The tolerance is a whole number of 0 or more, and is 0 if it isn't given. It may be exactly half the allowed gap's width. A larger one is a mistake on the `tolerance` line, whether that comes before or after `gap`, and is only reported if the design has no other mistake. It may be more than a shim's own thickness.
 - If the tolerance is above 0, an `Aim for` line comes directly below the allowed gap, with or without `--summary`. Its numbers have no thousands commas.

@@ -48,3 +48,6 @@ Few users would meet it, and the silent form also needs the rest of the comment 
 The program keeps to its stated rules in each of these. The four above are still open.
 1. **An order can say "100.00% sure" for a batch that almost surely can't all be built.** The turbine with `tolerance 3` and `--batch 40 --order 100` shows a Risk of 0.0000% on each row, though 9.28 of the 40 are expected to be unfixable. If every assembly is unfixable, it says `Nothing to order.` Only the report above the order shows this. Should the order say so too?
 2. **A space between thousands splits a catalog's thickness.** `catalog 1 180 1 200` is read as 1, 180 and 200. With `gap 40 60`, a gap of 1230 is then called unfixable, with exit 0, though 1180 would fix it. The report lists the parts that were read, but not the catalog. Should it?
+
+### Since then
+That bug is fixed, and the owner has answered the six questions above. A gauge's log is now quick, an order says what it doesn't cover, and the report shows the catalog. The table of parts is warning enough of a slip in a part, README.md is warning enough about parts from one lot, and memory needs no limit.
