@@ -47,8 +47,9 @@ pub fn best_set(scores: Scores, options: [[Thickness]]) -> List<Thickness> {
   var followers = List<List<Size>>()
   proof last_tails(scores, options[options.size - 1..], tails)
   for place in reverse 0..options.size - 1 {
-    // Each tail has the score of the best set from here on that begins with its shim.
     invariant followers.size == options.size - 1 - place
+
+    // Each tail has the score of the best set from here on that begins with its shim.
     invariant are_tails(scores, options[place..], followers, tails)
 
     var found = List<Size>()
