@@ -782,8 +782,8 @@ test "the report is the same however a part's pieces are split among lines, in a
     }
   }
 
-  above =
-    design_text(parts, shop, preference.name) + "{sim.one_of(stack.Direction.all).name} Ring\n"
+  above = model.design_text(parts, shop, preference.name)
+    + "{sim.one_of(stack.Direction.all).name} Ring\n"
   with_tool(() => {
     expected = run_command("- --batch 5 --order 90", input: above + whole.join("\n"))
     expect expected.exit_code == 0
@@ -818,9 +818,10 @@ fn compare_with_model(
   batch: Int,
 ) {
   with_tool(() => {
-    printed = run_command("- --batch {batch}", input: design_text(parts, shop, preference.name))
+    printed =
+      run_command("- --batch {batch}", input: model.design_text(parts, shop, preference.name))
     expect printed.exit_code == 0
-    expect unpadded_lines(printed.stdout) == model_lines(parts, shop, preference.name, batch)
+    expect unpadded_lines(printed.stdout) == model.report_lines(parts, shop, preference.name, batch)
   })
 }
 
@@ -849,113 +850,13 @@ fn compare_order_with_model(
   preference: fit.Preference,
   buyer: model.Buyer,
 ) {
-  gaps = model.assemblies(parts)
-  stocked = shop.best_set(gaps, preference.name)
-  percent = model.figure(buyer.sure, 10_000, 100, 2)
-  var lines: List<Text> = [
-    "Order for a batch of {buyer.batch}, {percent}% sure, in packs of {buyer.pack}:",
-    if stocked.is_empty() { "Nothing to order." } else { "Shim Need Shelf Buy Risk" },
-  ]
-  for shim in stocked {
-    count = gaps.count(gap => shop.shim_for(gap, stocked, preference.name) == shim)
-    lines.push(buyer.row(shim, count, gaps.size, stocked.size))
-  }
-
-  unfixable =
-    gaps.count(gap => not shop.accepts(gap) and not stocked.any(shim => shop.fixes(gap, shim)))
-  if unfixable > 0 {
-    expected = model.figure(unfixable, gaps.size, buyer.batch, 2)
-    lines.push("Not covered: {expected} expected to be unfixable")
-  }
-
-  var unstocked = "", supplies = "pack {buyer.pack}\n"
-  for shim in 1..=20 {
-    if buyer.has(shim) > 0 and not stocked.has(shim) { unstocked += " {shim}" }
-  }
-
-  if unstocked != "" { lines.push("On the shelf but not stocked:{unstocked}") }
-  for (shim, count) in buyer.shelf { supplies += "shelf {shim} {count}\n" }
-  given = design_text(parts, shop, preference.name)
+  given = model.design_text(parts, shop, preference.name)
   with_tool(() => {
-    expect unpadded_lines(order_text(given, supplies, "--batch {buyer.batch}", percent)) == lines
+    printed = order_text(given, buyer.supplies(), "--batch {buyer.batch}", buyer.percent())
+    expect unpadded_lines(printed) == model.order_lines(parts, shop, preference.name, buyer)
   })
-}
-
-fn design_text(parts: [model.SmallPart], shop: model.Shop, preference: Str) -> Text {
-  var text = "gap {shop.low} {shop.high()}\nstock {shop.stock}\nprefer {preference}\n"
-  if shop.tolerance > 0 { text += "tolerance {shop.tolerance}\n" }
-  for shim in shop.catalog { text += "catalog {shim}\n" }
-  for part in parts {
-    text += if part.adds { "add part\n" } else { "subtract part\n" }
-    for (size, pieces) in part.sizes { text += "{size} {pieces}\n" }
-  }
-
-  text
 }
 
 fn unpadded_lines(output: Str) -> List<Text> {
   output.lines().map(line => line.words().list().join(" "))
-}
-
-fn model_lines(
-  parts: [model.SmallPart],
-  shop: model.Shop,
-  preference: Str,
-  batch: Int,
-) -> List<Text> {
-  gaps = model.assemblies(parts)
-  stocked = shop.best_set(gaps, preference)
-  var lines: List<Text> = ["Gap Combinations Odds Outcome"], counts = Map<Text, Int>()
-  for (gap, count) in model.histogram(gaps) {
-    outcome = match shop.shim_for(gap, stocked, preference) {
-      some(shim) => "shim {shim}"
-      none => if shop.accepts(gap) { "no shim needed" } else { "unfixable" }
-    }
-
-    lines.push("{gap} {count_and_odds(count, gaps.size)} {outcome}")
-    counts.get_or_insert(outcome, 0) += count
-    if outcome != "unfixable" { counts.get_or_insert("all fixed", 0) += count }
-  }
-
-  counts["total"] = gaps.size
-  listed = if stocked.is_empty() { "none" } else { stocked.map(shim => "{shim}").join(" ") }
-  lines += ["", "Pieces Smallest Largest Part"]
-  for part in parts {
-    sizes = part.sizes.flat_map(((size, pieces)) => List.filled(pieces, size)).sorted()
-    direction = if part.adds { "add" } else { "subtract" }
-    lines.push("{sizes.size} {sizes[0]} {sizes[sizes.size - 1]} {direction} part")
-  }
-
-  lines += ["", "Allowed gap: {shop.low} to {shop.high()} microns"]
-  if shop.tolerance > 0 {
-    aim = "{shop.low + shop.tolerance} to {shop.high() - shop.tolerance}"
-    lines.push("Aim for: {aim} microns (shim tolerance {shop.tolerance})")
-  }
-
-  offered = List.filled_by(20, at => at + 1).filter(shim => shop.catalog.any(each => each == shim))
-  lines += [
-    "Catalog: {offered[0]} to {offered[offered.size - 1]} microns ({offered.size} in all)",
-    "Shims to stock (at most {shop.stock}): {listed}",
-    instruction(preference),
-    "",
-    "Outcome Combinations Odds Expected per {model.grouped(batch)}",
-  ]
-  other_rows: List<Text> = ["no shim needed", "all fixed", "unfixable", "total"]
-  for row in stocked.map(shim => "shim {shim}") + other_rows {
-    count = counts.get(row) else 0
-    expected = model.figure(count, gaps.size, batch, 2)
-    lines.push("{row} {count_and_odds(count, gaps.size)} {expected}")
-  }
-
-  lines
-}
-
-fn count_and_odds(count: Int, total: Int) -> Text {
-  "{model.grouped(count)} {model.figure(count, total, 100, 4)}%"
-}
-
-table instruction(preference: Str) -> Text {
-  "thinnest" => "If several shims fit, use the thinnest."
-  "thickest" => "If several shims fit, use the thickest."
-  else       => "If several shims fit, use the one that best centers the gap."
 }

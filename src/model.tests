@@ -1,5 +1,6 @@
 // A slow and obvious reading of the spec, which tries every combination. It calls none of the
-// program's code. Its numbers are small, so that gaps coincide and shims overlap.
+// program's code, and has to stay that way, or one slip would change both. Its numbers are small,
+// so that gaps coincide and shims overlap.
 
 pub type SmallSize = Int where 0 <= it <= 15
 pub type FewPieces = Int where 1 <= it <= 3
@@ -94,7 +95,7 @@ pub fn Shop.best_set(self, gaps: [Int], preference: Str) -> List<Int> {
 }
 
 // The shim that an assembly gets, of those in `stocked`, which has the thinnest first.
-pub fn Shop.shim_for(self, gap: Int, stocked: [Int], preference: Str) -> Int? {
+fn Shop.shim_for(self, gap: Int, stocked: [Int], preference: Str) -> Int? {
   if @accepts(gap) { return none }
   fitting = stocked.filter(shim => @fixes(gap, shim))
   middle = @middle()
@@ -106,7 +107,7 @@ pub fn Shop.shim_for(self, gap: Int, stocked: [Int], preference: Str) -> Int? {
 }
 
 // Writes a number with commas between its thousands.
-pub fn grouped(number: i128) -> Text {
+fn grouped(number: i128) -> Text {
   if number < 1000 { return "{number}" }
   "{grouped(number / 1000)},{Int(number % 1000).zero_pad(3)}"
 }
@@ -126,6 +127,78 @@ pub fn figure(count: Int, total: Int, whole: Int, places: Size) -> Text {
   }
 
   "{sign}{grouped(units / scale)}.{Int(units % scale).zero_pad(places)}"
+}
+
+// The design file for these parts and this shop.
+pub fn design_text(parts: [SmallPart], shop: Shop, preference: Str) -> Text {
+  var text = "gap {shop.low} {shop.high()}\nstock {shop.stock}\nprefer {preference}\n"
+  if shop.tolerance > 0 { text += "tolerance {shop.tolerance}\n" }
+  for shim in shop.catalog { text += "catalog {shim}\n" }
+  for part in parts {
+    text += if part.adds { "add part\n" } else { "subtract part\n" }
+    for (size, pieces) in part.sizes { text += "{size} {pieces}\n" }
+  }
+
+  text
+}
+
+// The whole report, with one space between its columns.
+pub fn report_lines(parts: [SmallPart], shop: Shop, preference: Str, batch: Int) -> List<Text> {
+  gaps = assemblies(parts)
+  stocked = shop.best_set(gaps, preference)
+  var lines: List<Text> = ["Gap Combinations Odds Outcome"], counts = Map<Text, Int>()
+  for (gap, count) in histogram(gaps) {
+    outcome = match shop.shim_for(gap, stocked, preference) {
+      some(shim) => "shim {shim}"
+      none => if shop.accepts(gap) { "no shim needed" } else { "unfixable" }
+    }
+
+    lines.push("{gap} {count_and_odds(count, gaps.size)} {outcome}")
+    counts.get_or_insert(outcome, 0) += count
+    if outcome != "unfixable" { counts.get_or_insert("all fixed", 0) += count }
+  }
+
+  counts["total"] = gaps.size
+  listed = if stocked.is_empty() { "none" } else { stocked.map(shim => "{shim}").join(" ") }
+  lines += ["", "Pieces Smallest Largest Part"]
+  for part in parts {
+    sizes = part.sizes.flat_map(((size, pieces)) => List.filled(pieces, size)).sorted()
+    direction = if part.adds { "add" } else { "subtract" }
+    lines.push("{sizes.size} {sizes[0]} {sizes[sizes.size - 1]} {direction} part")
+  }
+
+  lines += ["", "Allowed gap: {shop.low} to {shop.high()} microns"]
+  if shop.tolerance > 0 {
+    aim = "{shop.low + shop.tolerance} to {shop.high() - shop.tolerance}"
+    lines.push("Aim for: {aim} microns (shim tolerance {shop.tolerance})")
+  }
+
+  offered = List.filled_by(20, at => at + 1).filter(shim => shop.catalog.any(each => each == shim))
+  lines += [
+    "Catalog: {offered[0]} to {offered[offered.size - 1]} microns ({offered.size} in all)",
+    "Shims to stock (at most {shop.stock}): {listed}",
+    instruction(preference),
+    "",
+    "Outcome Combinations Odds Expected per {grouped(batch)}",
+  ]
+  other_rows: List<Text> = ["no shim needed", "all fixed", "unfixable", "total"]
+  for row in stocked.map(shim => "shim {shim}") + other_rows {
+    count = counts.get(row) else 0
+    expected = figure(count, gaps.size, batch, 2)
+    lines.push("{row} {count_and_odds(count, gaps.size)} {expected}")
+  }
+
+  lines
+}
+
+fn count_and_odds(count: Int, total: Int) -> Text {
+  "{grouped(count)} {figure(count, total, 100, 4)}%"
+}
+
+table instruction(preference: Str) -> Text {
+  "thinnest" => "If several shims fit, use the thinnest."
+  "thickest" => "If several shims fit, use the thickest."
+  else       => "If several shims fit, use the one that best centers the gap."
 }
 
 // Of the `total` to the power `batch` equally likely batches, how many call for a shim more than
@@ -159,12 +232,22 @@ pub data Buyer {
   pack: SmallPack,
 }
 
-pub fn Buyer.has(self, shim: Int) -> Int {
+// What the buyer gives to `--order`.
+pub fn Buyer.percent(self) -> Text { figure(@sure, 10_000, 100, 2) }
+
+// The lines that the buyer adds to the design file.
+pub fn Buyer.supplies(self) -> Text {
+  var text = "pack {@pack}\n"
+  for (shim, count) in @shelf { text += "shelf {shim} {count}\n" }
+  text
+}
+
+fn Buyer.has(self, shim: Int) -> Int {
   @shelf.sum(((thickness, count)) => if thickness == shim { count } else { 0 })
 }
 
 // The row for one of `stocked` shims, which `count` of the `total` combinations are credited to.
-pub fn Buyer.row(self, shim: Int, count: Int, total: Int, stocked: Int) -> Text {
+fn Buyer.row(self, shim: Int, count: Int, total: Int, stocked: Int) -> Text {
   batches = total.pow(@batch)
   var need = 0, buy = 0
   while i128(batches_running_out(count, total, @batch, need)) * stocked * 10_000
@@ -175,4 +258,33 @@ pub fn Buyer.row(self, shim: Int, count: Int, total: Int, stocked: Int) -> Text 
   while @has(shim) + buy < need { buy += @pack }
   risk = figure(batches_running_out(count, total, @batch, @has(shim) + buy), batches, 100, 4)
   "{shim} {need} {grouped(@has(shim))} {buy} {risk}%"
+}
+
+// What `--order` adds to the report, with one space between its columns.
+pub fn order_lines(parts: [SmallPart], shop: Shop, preference: Str, buyer: Buyer) -> List<Text> {
+  gaps = assemblies(parts)
+  stocked = shop.best_set(gaps, preference)
+  var lines: List<Text> = [
+    "Order for a batch of {buyer.batch}, {buyer.percent()}% sure, in packs of {buyer.pack}:",
+    if stocked.is_empty() { "Nothing to order." } else { "Shim Need Shelf Buy Risk" },
+  ]
+  for shim in stocked {
+    count = gaps.count(gap => shop.shim_for(gap, stocked, preference) == shim)
+    lines.push(buyer.row(shim, count, gaps.size, stocked.size))
+  }
+
+  unfixable =
+    gaps.count(gap => not shop.accepts(gap) and not stocked.any(shim => shop.fixes(gap, shim)))
+  if unfixable > 0 {
+    expected = figure(unfixable, gaps.size, buyer.batch, 2)
+    lines.push("Not covered: {expected} expected to be unfixable")
+  }
+
+  var unstocked = ""
+  for shim in 1..=20 {
+    if buyer.has(shim) > 0 and not stocked.has(shim) { unstocked += " {shim}" }
+  }
+
+  if unstocked != "" { lines.push("On the shelf but not stocked:{unstocked}") }
+  lines
 }
