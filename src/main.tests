@@ -5,7 +5,10 @@ import ./fit
 import ./model
 import ./stack
 
-const by_hand = """
+pub const turbine: Str = embed "../examples/turbine.txt"
+
+// A design that's small enough to work by hand.
+pub const by_hand = """
   gap 8 12
   catalog 10 20 30
   stock 2
@@ -17,6 +20,30 @@ const by_hand = """
   100 3
   110 1
   """
+
+// Runs the real main on a simulated machine, which has the turbine's file, and `by_hand` as `in`.
+pub fn with_tool(scene: fn()) {
+  scenarios.run(
+    main,
+    autostart: false,
+    files: [("in", by_hand), ("examples/turbine.txt", turbine)],
+    scene,
+  )
+}
+
+// Each line with one space between its columns.
+pub fn unpadded_lines(output: Str) -> List<Text> {
+  output.lines().map(line => line.words().list().join(" "))
+}
+
+// Returns what `--order` adds to the report, once it has checked that the rest is unchanged.
+pub fn order_text(given: Str, supplies: Str, options: Str, percent: Str) -> Text {
+  plain = run_command("- {options}", input: given)
+  expect run_command("- {options}", input: supplies + given) == plain
+  printed = run_command("- {options} --order {percent}", input: supplies + given)
+  expect printed.exit_code == 0 and printed.stderr == ""
+  printed.stdout.strip_prefix(plain.stdout + "\n") else panic("the rest of the report has changed")
+}
 
 const gaps_by_hand = """
   Gap  Combinations      Odds  Outcome
@@ -47,92 +74,11 @@ const summary_by_hand = """
 
   """
 
-fn with_tool(scene: fn()) {
-  scenarios.run(main, autostart: false, files: [("in", by_hand)], scene)
-}
-
 test "prints the gaps and the demand, from a file or standard input" with scenarios {
   expected = CommandResult { stdout: "{gaps_by_hand}\n{summary_by_hand}" }
   with_tool(() => {
     expect run_command("in") == expected
     expect run_command("-", input: by_hand) == expected
-  })
-}
-
-test "sizes pasted in with carriage returns all count" with scenarios {
-  settings = "gap 0 5\ncatalog 10 20\nstock 1\nprefer thinnest\n"
-  pasted = "add Ring\n12 3 # first lot\r22 9\r"
-  with_tool(() => {
-    lines = unpadded_lines(run_command("-", input: settings + pasted).stdout)
-    expect lines.has("Shims to stock (at most 1): 20")
-    expect lines.has("total 12 100.0000% 1,000.00")
-  })
-}
-
-const readme: Str = embed "../README.md"
-const turbine: Str = embed "../examples/turbine.txt"
-
-// The indented sample that follows this line of README.md.
-fn readme_sample(heading: Str) -> Text {
-  lines = readme.lines()
-  start = lines.find(heading) else panic("README.md has lost this line")
-  below = lines[start + 1..]
-  end = below.find_where(line => not line.is_empty() and not line.starts_with("    "))
-    else below.size
-  below[..end].map(line => line.trim_prefix("    ")).join("\n").trim_chars("\n") + "\n"
-}
-
-test "the example in README.md prints what it says" with scenarios {
-  expect readme_sample("## The design file") == turbine
-  (_, some(arguments)) = readme_sample("## Running it").cut_text("\nout/shims ")
-    else panic("README.md no longer runs the command")
-  scenarios.run(main, autostart: false, files: [("examples/turbine.txt", turbine)], () => {
-    expect run_command(arguments.trim()) == CommandResult { stdout: readme_sample("That prints:") }
-  })
-}
-
-test "the order in README.md prints what it says" with scenarios {
-  supplies = readme_sample("Add these lines to the design above:")
-  expected = readme_sample("With `--batch 40 --order 95`, the report is then followed by:")
-  with_tool(() => {
-    expect order_text(turbine, supplies, "--batch 40", "95") == expected
-  })
-}
-
-test "the tolerance in README.md prints what it says" with scenarios {
-  expected = readme_sample("With `tolerance 3`, the example's report says:")
-  with_tool(() => {
-    expect run_command("-", input: turbine + "tolerance 3").stdout.contains(expected)
-  })
-}
-
-test "a Windows-1251 comment isn't cut short at the bytes of NEL" with scenarios {
-  // These are "# партия В… 30050 40" and "# партии В…Д".
-  comment = each(
-    concat(["# ", [u8(0xef), 0xe0, 0xf0, 0xf2, 0xe8, 0xff, ' ', 0xc2, 0x85], " 30050 40\n"]),
-    concat(["# ", [u8(0xef), 0xe0, 0xf0, 0xf2, 0xe8, 0xe8, ' ', 0xc2, 0x85, 0xc4], "\n"]),
-  )
-  with_tool(() => {
-    expect run_command("-", input: concat([turbine, comment]))
-      == CommandResult { stdout: readme_sample("That prints:") }
-  })
-}
-
-test "NEL, LS and PS end a line only in a design that's UTF-8 throughout" with scenarios {
-  settings = "gap 40 60\ncatalog 200\nstock 1\nprefer centered\n"
-  housing = "add Housing\n250 1 # партия В… 300 40\n"
-    + "# first\u{85}251 2\n# second\u{2028}252 4\n# third\u{2029}253 8\n"
-  stray = concat(["# ", [u8(0xb5)], "m\n"])
-  with_tool(() => {
-    expect run_command("- --summary", input: settings + housing).stdout.lines()[1]
-      == "    15       250      253  add Housing"
-    expect run_command("- --summary", input: concat([settings, housing, stray])).stdout.lines()[1]
-      == "     1       250      250  add Housing"
-    expect run_command("-", input: concat([settings, "add Housing\u{2028}250 1\n251 2\n", stray]))
-      == CommandResult {
-        exit_code: 1,
-        stderr: "shims: line 5: NEL, LS and PS only end a line if the whole design is UTF-8 text\n",
-      }
   })
 }
 
@@ -518,15 +464,6 @@ test "--summary keeps the range to aim for, which has no commas" with scenarios 
   })
 }
 
-// Returns what `--order` adds to the report, once it has checked that the rest is unchanged.
-fn order_text(given: Str, supplies: Str, options: Str, percent: Str) -> Text {
-  plain = run_command("- {options}", input: given)
-  expect run_command("- {options}", input: supplies + given) == plain
-  printed = run_command("- {options} --order {percent}", input: supplies + given)
-  expect printed.exit_code == 0 and printed.stderr == ""
-  printed.stdout.strip_prefix(plain.stdout + "\n") else panic("the rest of the report has changed")
-}
-
 test "an order allows for the shelf and the pack size" with scenarios {
   supplies = """
     shelf 200 6
@@ -855,8 +792,4 @@ fn compare_order_with_model(
     printed = order_text(given, buyer.supplies(), "--batch {buyer.batch}", buyer.percent())
     expect unpadded_lines(printed) == model.order_lines(parts, shop, preference.name, buyer)
   })
-}
-
-fn unpadded_lines(output: Str) -> List<Text> {
-  output.lines().map(line => line.words().list().join(" "))
 }

@@ -1,0 +1,46 @@
+// Line endings, and comments that aren't UTF-8.
+import server/scenarios { CommandResult, run_command }
+import /src/main { turbine, unpadded_lines, with_tool }
+import ./readme { readme_sample }
+
+with scenarios
+
+test "sizes pasted in with carriage returns all count" {
+  settings = "gap 0 5\ncatalog 10 20\nstock 1\nprefer thinnest\n"
+  pasted = "add Ring\n12 3 # first lot\r22 9\r"
+  with_tool(() => {
+    lines = unpadded_lines(run_command("-", input: settings + pasted).stdout)
+    expect lines.has("Shims to stock (at most 1): 20")
+    expect lines.has("total 12 100.0000% 1,000.00")
+  })
+}
+
+test "a Windows-1251 comment isn't cut short at the bytes of NEL" {
+  // These are "# партия В… 30050 40" and "# партии В…Д".
+  comment = each(
+    concat(["# ", [u8(0xef), 0xe0, 0xf0, 0xf2, 0xe8, 0xff, ' ', 0xc2, 0x85], " 30050 40\n"]),
+    concat(["# ", [u8(0xef), 0xe0, 0xf0, 0xf2, 0xe8, 0xe8, ' ', 0xc2, 0x85, 0xc4], "\n"]),
+  )
+  with_tool(() => {
+    expect run_command("-", input: concat([turbine, comment]))
+      == CommandResult { stdout: readme_sample("That prints:") }
+  })
+}
+
+test "NEL, LS and PS end a line only in a design that's UTF-8 throughout" {
+  settings = "gap 40 60\ncatalog 200\nstock 1\nprefer centered\n"
+  housing = "add Housing\n250 1 # партия В… 300 40\n"
+    + "# first\u{85}251 2\n# second\u{2028}252 4\n# third\u{2029}253 8\n"
+  stray = concat(["# ", [u8(0xb5)], "m\n"])
+  with_tool(() => {
+    expect run_command("- --summary", input: settings + housing).stdout.lines()[1]
+      == "    15       250      253  add Housing"
+    expect run_command("- --summary", input: concat([settings, housing, stray])).stdout.lines()[1]
+      == "     1       250      250  add Housing"
+    expect run_command("-", input: concat([settings, "add Housing\u{2028}250 1\n251 2\n", stray]))
+      == CommandResult {
+        exit_code: 1,
+        stderr: "shims: line 5: NEL, LS and PS only end a line if the whole design is UTF-8 text\n",
+      }
+  })
+}
