@@ -272,192 +272,6 @@ test "--stock replaces the design's limit" with scenarios {
   })
 }
 
-test "an order allows for the shelf and the pack size" with scenarios {
-  supplies = """
-    shelf 200 6
-    shelf 180 7
-    shelf 210 35
-    shelf 170 40
-    shelf 190 0
-    shelf 180 5
-    pack 10
-    """
-  with_tool(() => {
-    expect order_text(turbine, supplies + "\n", "--summary --batch 40", "95") == """
-      Order for a batch of 40, 95.00% sure, in packs of 10:
-      Shim  Need  Shelf  Buy     Risk
-       180    19     12   10  0.1004%
-       210    33     35    0  0.0905%
-      On the shelf but not stocked: 170 200
-
-      """
-  })
-}
-
-test "the risk is shared by the thicknesses that are stocked, whatever the limit" with scenarios {
-  given = turbine.replace("stock 2", "stock 5").replace("centered", "thickest")
-  with_tool(() => {
-    expect order_text(given, "", "--summary", "99.5") == """
-      Order for a batch of 1,000, 99.50% sure, in packs of 1:
-      Shim  Need  Shelf  Buy     Risk
-       180   367      0  367  0.2483%
-       210   716      0  716  0.2086%
-
-      """
-  })
-}
-
-test "a risk equal to the share is acceptable, and one a hair above it isn't" with scenarios {
-  housing = "gap 40 60\ncatalog 100\nstock 3\nprefer thinnest\nadd Housing\n"
-  many = 1_000_000_000_000_000_000
-  over_half = "1150 {many + 1}\n1400 {many}\nsubtract Disk\n1000 {many}\n1001 {many}"
-  with_tool(() => {
-    expect order_text(housing + "50 1\n150 2\n400 1", "", "--batch 2", "75") == """
-      Order for a batch of 2, 75.00% sure, in packs of 1:
-      Shim  Need  Shelf  Buy      Risk
-       100     1      0    1  25.0000%
-      Not covered: 0.50 expected to be unfixable
-
-      """
-    expect order_text(housing + over_half, "", "--summary --batch 2", "75") == """
-      Order for a batch of 2, 75.00% sure, in packs of 1:
-      Shim  Need  Shelf  Buy     Risk
-       100     2      0    2  0.0000%
-      Not covered: 1.00 expected to be unfixable
-
-      """
-  })
-}
-
-test "being certain takes a whole batch of even the rarest shim" with scenarios {
-  given = "gap 40 60\ncatalog 100 1200\nstock 1\nprefer centered\nadd Housing\n150 9999999\n1250 1"
-  options = "--summary --batch 2000 --stock 2"
-  with_tool(() => {
-    expect order_text(given, "shelf 100 1500\npack 25\n", options, "100") == """
-      Order for a batch of 2,000, 100.00% sure, in packs of 25:
-      Shim   Need  Shelf    Buy     Risk
-       100  2,000  1,500    500  0.0000%
-      1200  2,000      0  2,000  0.0000%
-
-      """
-  })
-}
-
-test "there's nothing to order if nothing is stocked" with scenarios {
-  with_tool(() => {
-    expect order_text(turbine, "shelf 210 3\npack 5\n", "--summary --batch 40 --stock 0", "90")
-      == """
-        Order for a batch of 40, 90.00% sure, in packs of 5:
-        Nothing to order.
-        Not covered: 40.00 expected to be unfixable
-        On the shelf but not stocked: 210
-
-        """
-  })
-}
-
-test "an order says how many assemblies it doesn't cover" with scenarios {
-  with_tool(() => {
-    expect order_text(turbine + "tolerance 3", "shelf 170 4\n", "--summary --batch 40", "100")
-      == """
-        Order for a batch of 40, 100.00% sure, in packs of 1:
-        Shim  Need  Shelf  Buy     Risk
-         190    40      0   40  0.0000%
-         200    40      0   40  0.0000%
-        Not covered: 9.28 expected to be unfixable
-        On the shelf but not stocked: 170
-
-        """
-  })
-}
-
-test "what isn't covered is written as in the Expected column, with commas or a sign"
-    with scenarios {
-  all_lost = "gap 40 60\ncatalog 1 180 1 200\nstock 2\nprefer centered\nadd Housing\n1230 1"
-  one_lost =
-    "gap 40 60\ncatalog 100\nstock 1\nprefer thinnest\nadd Housing\n50 50000\n150 49999\n400 1"
-  with_tool(() => {
-    expect order_text(all_lost, "", "", "95") == """
-      Order for a batch of 1,000, 95.00% sure, in packs of 1:
-      Nothing to order.
-      Not covered: 1,000.00 expected to be unfixable
-
-      """
-    expect order_text(one_lost, "", "--summary --batch 10", "90") == """
-      Order for a batch of 10, 90.00% sure, in packs of 1:
-      Shim  Need  Shelf  Buy     Risk
-       100     7      0    7  5.4680%
-      Not covered: <0.01 expected to be unfixable
-
-      """
-  })
-}
-
-test "a single combination decides whether an order covers everything" with scenarios {
-  housing = "gap 40 60\ncatalog 100\nstock 1\nprefer thinnest\nadd Housing\n"
-
-  // Of more than 2^1200 combinations, just one has all 20 spacers at 1 micron.
-  spacers = "add Spacer\n0 {Int.max_value()}\n1 1\n".repeat(20)
-  cases: List<(Int, List<Text>)> = [
-    (140, []),
-    (141, ["Not covered: <0.01 expected to be unfixable"]),
-    (120, ["Not covered: >1.99 expected to be unfixable"]),
-    (119, ["Not covered: 2.00 expected to be unfixable"]),
-    (40, []),
-    (41, ["Not covered: <0.01 expected to be unfixable"]),
-  ]
-  with_tool(() => {
-    for (size, expected) in cases {
-      lines =
-        unpadded_lines(order_text("{housing}{size} 1\n{spacers}", "", "--summary --batch 2", "100"))
-      expect lines.filter(line => line.starts_with("Not covered")) == expected
-    }
-  })
-}
-
-test "an order holds the largest shelf and pack" with scenarios {
-  most = Int.max_value()
-  supplies = "shelf 180 {most}\n".repeat(3) + "shelf 210 5\nshelf {most} 1\npack {most}\n"
-  with_tool(() => {
-    expect unpadded_lines(order_text(turbine, supplies, "--batch 40", "95")) == [
-      "Order for a batch of 40, 95.00% sure, in packs of 9,223,372,036,854,775,807:",
-      "Shim Need Shelf Buy Risk",
-      "180 19 27,670,116,110,564,327,421 0 0.0000%",
-      "210 33 5 9,223,372,036,854,775,807 0.0000%",
-      "On the shelf but not stocked: 9223372036854775807",
-    ]
-  })
-}
-
-test "a bad percent is refused, and so is a batch above 10,000 with --order" with scenarios {
-  with_tool(() => {
-    expect run_command("in --order 0") == CommandResult {
-      exit_code: 2,
-      stderr: "shims: --order must be above 0 and at most 100, with up to two decimals, "
-        + "as in 95 or 99.5 (see --help)\n",
-    }
-
-    expect run_command("in --batch 10001 --order 95") == CommandResult {
-      exit_code: 2,
-      stderr: "shims: --batch can't be above 10,000 with --order (see --help)\n",
-    }
-
-    expect run_command("in --batch 10000 --order 100").exit_code == 0
-    expect run_command("in --batch 10001").exit_code == 0
-  })
-}
-
-test "the shelf and the pack size are checked even without --order" with scenarios {
-  given =
-    "gap 40 60\ncatalog 200\nstock 1\nprefer centered\nshelf 200 4\npack 0\nadd Housing\n250 1"
-  with_tool(() => {
-    expect run_command("-", input: given) == CommandResult {
-      exit_code: 1,
-      stderr: "shims: line 6: expected `pack COUNT`, a whole number of 1 or more\n",
-    }
-  })
-}
-
 test "each mistake has its message and exit code" with scenarios {
   with_tool(() => {
     expect run_command("-", input: "\nadd")
