@@ -1,5 +1,5 @@
-// These tests run the real main on a simulated machine.
-import server/scenarios { CommandResult, run_command, start_command }
+// What the tests of the whole command share. Those are in src/command/, a file for each subject.
+import server/scenarios { run_command }
 
 pub const turbine: Str = embed "../examples/turbine.txt"
 
@@ -39,152 +39,4 @@ pub fn order_text(given: Str, supplies: Str, options: Str, percent: Str) -> Text
   printed = run_command("- {options} --order {percent}", input: supplies + given)
   expect printed.exit_code == 0 and printed.stderr == ""
   printed.stdout.strip_prefix(plain.stdout + "\n") else panic("the rest of the report has changed")
-}
-
-const gaps_by_hand = """
-  Gap  Combinations      Odds  Outcome
-   10             2  16.6667%  no shim needed
-   20             6  50.0000%  shim 10
-   30             1   8.3333%  unfixable
-   40             3  25.0000%  shim 30
-
-  """
-
-const summary_by_hand = """
-  Pieces  Smallest  Largest  Part
-       3       120      140  add Housing
-       4       100      110  subtract Shaft
-
-  Allowed gap: 8 to 12 microns
-  Catalog: 10 to 30 microns (3 in all)
-  Shims to stock (at most 2): 10 30
-  If several shims fit, use the thinnest.
-
-  Outcome         Combinations       Odds  Expected per 1,000
-  shim 10                    6   50.0000%              500.00
-  shim 30                    3   25.0000%              250.00
-  no shim needed             2   16.6667%              166.67
-  all fixed                 11   91.6667%              916.67
-  unfixable                  1    8.3333%               83.33
-  total                     12  100.0000%            1,000.00
-
-  """
-
-test "prints the gaps and the demand, from a file or standard input" with scenarios {
-  expected = CommandResult { stdout: "{gaps_by_hand}\n{summary_by_hand}" }
-  with_tool(() => {
-    expect run_command("in") == expected
-    expect run_command("-", input: by_hand) == expected
-  })
-}
-
-test "the stated preference is the one that's printed and credited" with scenarios {
-  // Only shim 10 fits a gap of 11, and only shim 14 one of 24. Both fit 14 and 20.
-  ring = "gap 0 10\ncatalog 10 14\nstock 2\nadd Ring\n11 1\n14 2\n20 3\n24 4\n"
-  with_tool(() => {
-    for (preference, sentence, thin, thick) in [
-      ("thinnest", "If several shims fit, use the thinnest.", 6, 4),
-      ("thickest", "If several shims fit, use the thickest.", 1, 9),
-      ("centered", "If several shims fit, use the one that best centers the gap.", 3, 7),
-    ] {
-      lines = unpadded_lines(run_command("- --summary", input: "{ring}prefer {preference}").stdout)
-      expect lines[6] == sentence
-      expect lines.filter(line => line.starts_with("shim ")) == [
-        "shim 10 {thin} {thin}0.0000% {thin}00.00",
-        "shim 14 {thick} {thick}0.0000% {thick}00.00",
-      ]
-    }
-  })
-}
-
-test "the preference chooses among equally good sets" with scenarios {
-  housing = "gap 40 60\ncatalog 190 200 210\nstock 1\nadd Housing\n250 1\n"
-  with_tool(() => {
-    for (preference, shim) in [("thinnest", 190), ("centered", 200), ("thickest", 210)] {
-      lines = unpadded_lines(run_command("-", input: "{housing}prefer {preference}").stdout)
-      expect lines[1] == "250 1 100.0000% shim {shim}"
-      expect lines.has("Shims to stock (at most 1): {shim}")
-    }
-  })
-}
-
-test "--batch scales the expected demand" with scenarios {
-  with_tool(() => {
-    printed = run_command("in --batch 50").stdout
-    expect printed.contains("Odds  Expected per 50\n")
-    expect printed.contains("shim 30                    3   25.0000%            12.50\n")
-    expect run_command("in --batch 0").exit_code == 2
-  })
-}
-
-test "a rare demand isn't shown as none, nor a common one as the whole batch" with scenarios {
-  input = "gap 0 0\ncatalog 10 20\nstock 2\nprefer thinnest\nadd Ring\n10 999999\n20 1"
-  with_tool(() => {
-    expect run_command("-", input: input).stdout.ends_with("""
-      Outcome         Combinations       Odds  Expected per 1,000
-      shim 10              999,999   99.9999%             >999.99
-      shim 20                    1    0.0001%               <0.01
-      no shim needed             0    0.0000%                0.00
-      all fixed          1,000,000  100.0000%            1,000.00
-      unfixable                  0    0.0000%                0.00
-      total              1,000,000  100.0000%            1,000.00
-
-      """)
-  })
-}
-
-test "odds and demand are right when the counts pass 128 bits" with scenarios {
-  // These change no gap, and multiply each count by 10^54.
-  spacers = "\nadd Spacer\n0 1000000000000000000".repeat(3)
-  zeros = ",000".repeat(18)
-  with_tool(() => {
-    lines = unpadded_lines(run_command("-", input: by_hand + spacers).stdout)
-    expect lines.filter(line => line.contains("%")) == [
-      "10 2{zeros} 16.6667% no shim needed",
-      "20 6{zeros} 50.0000% shim 10",
-      "30 1{zeros} 8.3333% unfixable",
-      "40 3{zeros} 25.0000% shim 30",
-      "shim 10 6{zeros} 50.0000% 500.00",
-      "shim 30 3{zeros} 25.0000% 250.00",
-      "no shim needed 2{zeros} 16.6667% 166.67",
-      "all fixed 11{zeros} 91.6667% 916.67",
-      "unfixable 1{zeros} 8.3333% 83.33",
-      "total 12{zeros} 100.0000% 1,000.00",
-    ]
-  })
-}
-
-test "--summary leaves out the gaps" with scenarios {
-  with_tool(() => {
-    expect run_command("in --summary") == CommandResult { stdout: summary_by_hand }
-  })
-}
-
-test "--stock replaces the design's limit" with scenarios {
-  with_tool(() => {
-    expect run_command("in --stock 0").stdout.contains("(at most 0): none\n")
-    expect run_command("in --stock 1").stdout.contains("(at most 1): 10\n")
-    expect run_command("in --stock 9").stdout.contains("(at most 9): 10 20 30\n")
-    expect run_command("in --stock -1").exit_code == 2
-  })
-}
-
-test "each mistake has its message and exit code" with scenarios {
-  with_tool(() => {
-    expect run_command("-", input: "\nadd")
-      == CommandResult { exit_code: 1, stderr: "shims: line 2: a part needs a name\n" }
-    expect run_command("-", input: "add Ring\n1 1")
-      == CommandResult { exit_code: 1, stderr: "shims: the design has no `gap LOW HIGH` line\n" }
-    expect run_command("x")
-      == CommandResult { exit_code: 2, stderr: "shims: \"x\": no such file or folder\n" }
-    expect run_command("").exit_code == 2
-  })
-}
-
-test "a reader that goes away ends the tool with 141" with scenarios {
-  with_tool(() => {
-    process = start_command("in")
-    process.close_output()
-    expect process.wait_for_exit(1m) == 141
-  })
 }
