@@ -17,15 +17,12 @@ pub const by_hand = """
   110 1
   """
 
-// Runs the real main on a simulated machine, which has the turbine's file, and `by_hand` as `in`.
-pub fn with_tool(scene: fn()) {
-  scenarios.run(
-    main,
-    autostart: false,
-    files: [("in", by_hand), ("examples/turbine.txt", turbine)],
-    scene,
-  )
+// Runs the real main on a simulated machine that has just this file.
+pub fn with_file(path: Str, contents: Str, scene: fn()) {
+  scenarios.run(main, autostart: false, files: [(path, contents)], scene)
 }
+
+pub fn with_tool(scene: fn()) { with_file("in", by_hand, scene) }
 
 // Each line with one space between its columns.
 pub fn unpadded_lines(output: Str) -> List<Text> {

@@ -1,6 +1,6 @@
 // README.md's examples run as they're shown.
 import server/scenarios { CommandResult, run_command }
-import /src/main { order_text, turbine, with_tool }
+import /src/main { order_text, turbine, with_file, with_tool }
 
 with scenarios
 
@@ -20,7 +20,7 @@ test "the example in README.md prints what it says" {
   expect readme_sample("## The design file") == turbine
   (_, some(arguments)) = readme_sample("## Running it").cut_text("\nout/shims ")
     else panic("README.md no longer runs the command")
-  with_tool(() => {
+  with_file("examples/turbine.txt", turbine, () => {
     expect run_command(arguments.trim()) == CommandResult { stdout: readme_sample("That prints:") }
   })
 }
