@@ -29,6 +29,12 @@ pub fn unpadded_lines(output: Str) -> List<Text> {
   output.lines().map(line => line.words().list().join(" "))
 }
 
+// The part of a report, between blank lines, that begins with these words.
+pub fn section(report: Str, first_words: Str) -> Str {
+  found = report.split_text("\n\n").first_where(each => each.trim_start().starts_with(first_words))
+  found else panic("the report has no such section")
+}
+
 // Returns what `--order` adds to the report, once it has checked that the rest is unchanged.
 pub fn order_text(given: Str, supplies: Str, options: Str, percent: Str) -> Text {
   plain = run_command("- {options}", input: given)

@@ -1,6 +1,6 @@
 // Line endings, and comments that aren't UTF-8.
 import server/scenarios { CommandResult, run_command }
-import /src/main { turbine, unpadded_lines, with_tool }
+import /src/main { section, turbine, unpadded_lines, with_tool }
 import ./readme { readme_sample }
 
 with scenarios
@@ -33,10 +33,16 @@ test "NEL, LS and PS end a line only in a design that's UTF-8 throughout" {
     + "# first\u{85}251 2\n# second\u{2028}252 4\n# third\u{2029}253 8\n"
   stray = concat(["# ", [u8(0xb5)], "m\n"])
   with_tool(() => {
-    expect run_command("- --summary", input: settings + housing).stdout.lines()[1]
-      == "    15       250      253  add Housing"
-    expect run_command("- --summary", input: concat([settings, housing, stray])).stdout.lines()[1]
-      == "     1       250      250  add Housing"
+    all_utf8 = run_command("- --summary", input: settings + housing).stdout
+    expect section(all_utf8, "Pieces") == """
+      Pieces  Smallest  Largest  Part
+          15       250      253  add Housing
+      """
+    not_utf8 = run_command("- --summary", input: concat([settings, housing, stray])).stdout
+    expect section(not_utf8, "Pieces") == """
+      Pieces  Smallest  Largest  Part
+           1       250      250  add Housing
+      """
     expect run_command("-", input: concat([settings, "add Housing\u{2028}250 1\n251 2\n", stray]))
       == CommandResult {
         exit_code: 1,

@@ -1,6 +1,6 @@
 // The table of gaps, the shims to stock and their demand, and the options that change those.
 import server/scenarios { CommandResult, run_command }
-import /src/main { by_hand, unpadded_lines, with_tool }
+import /src/main { by_hand, section, unpadded_lines, with_tool }
 
 with scenarios
 
@@ -74,9 +74,14 @@ test "the stated preference is the one that's printed and credited" {
       ("thickest", "If several shims fit, use the thickest.", 1, 9),
       ("centered", "If several shims fit, use the one that best centers the gap.", 3, 7),
     ] {
-      lines = unpadded_lines(run_command("- --summary", input: "{ring}prefer {preference}").stdout)
-      expect lines[6] == sentence
-      expect lines.filter(line => line.starts_with("shim ")) == [
+      printed = run_command("- --summary", input: "{ring}prefer {preference}").stdout
+      expect section(printed, "Allowed gap").lines() == [
+        "Allowed gap: 0 to 10 microns",
+        "Catalog: 10 to 14 microns (2 in all)",
+        "Shims to stock (at most 2): 10 14",
+        sentence,
+      ]
+      expect unpadded_lines(printed).filter(line => line.starts_with("shim ")) == [
         "shim 10 {thin} {thin}0.0000% {thin}00.00",
         "shim 14 {thick} {thick}0.0000% {thick}00.00",
       ]
@@ -88,9 +93,10 @@ test "the preference chooses among equally good sets" {
   housing = "gap 40 60\ncatalog 190 200 210\nstock 1\nadd Housing\n250 1\n"
   with_tool(() => {
     for (preference, shim) in [("thinnest", 190), ("centered", 200), ("thickest", 210)] {
-      lines = unpadded_lines(run_command("-", input: "{housing}prefer {preference}").stdout)
-      expect lines[1] == "250 1 100.0000% shim {shim}"
-      expect lines.has("Shims to stock (at most 1): {shim}")
+      printed = run_command("-", input: "{housing}prefer {preference}").stdout
+      expect unpadded_lines(section(printed, "Gap"))
+        == ["Gap Combinations Odds Outcome", "250 1 100.0000% shim {shim}"]
+      expect unpadded_lines(printed).has("Shims to stock (at most 1): {shim}")
     }
   })
 }

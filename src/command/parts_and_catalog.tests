@@ -2,7 +2,7 @@
 import sim
 import server/scenarios { run_command }
 import /src/fit
-import /src/main { with_tool }
+import /src/main { section, with_tool }
 import /src/model
 import /src/stack
 
@@ -107,7 +107,8 @@ test "a control character in a name is escaped, and nothing else is" {
       ("a\t\tb", "a b"),
       (`{"Düse" 1\2}`, `{"Düse" 1\2}`),
     ] {
-      expect listed_parts("add {name}\n1 1").lines()[1] == "     1         1        1  add {shown}"
+      expect listed_parts("add {name}\n1 1").lines()
+        == ["Pieces  Smallest  Largest  Part", "     1         1        1  add {shown}"]
     }
   })
 }
@@ -115,11 +116,12 @@ test "a control character in a name is escaped, and nothing else is" {
 test "a space between a thickness's thousands shows in the report" {
   given = "gap 40 60\ncatalog 1 180 1 200\nstock 2\nprefer centered\nadd Housing\n1230 1\n"
   with_tool(() => {
-    expect run_command("-", input: given).stdout.lines()[6..9] == [
-      "Allowed gap: 40 to 60 microns",
-      "Catalog: 1 to 200 microns (3 in all)",
-      "Shims to stock (at most 2): none",
-    ]
+    expect section(run_command("-", input: given).stdout, "Allowed gap") == """
+      Allowed gap: 40 to 60 microns
+      Catalog: 1 to 200 microns (3 in all)
+      Shims to stock (at most 2): none
+      If several shims fit, use the one that best centers the gap.
+      """
   })
 }
 
@@ -128,7 +130,12 @@ test "the catalog's count is of different thicknesses, and only it has commas" {
   rising = List.filled_by(511, at => "{100 + at}").join(" ")
   given = "gap 40 60\ncatalog {falling}\ncatalog {rising}\nstock 1\nprefer centered\n"
   with_tool(() => {
-    expect run_command("- --summary", input: given + "add Housing\n1100 1").stdout.lines()[4..6]
-      == ["Catalog: 100 to 1100 microns (1,001 in all)", "Shims to stock (at most 1): 1050"]
+    printed = run_command("- --summary", input: given + "add Housing\n1100 1").stdout
+    expect section(printed, "Allowed gap") == """
+      Allowed gap: 40 to 60 microns
+      Catalog: 100 to 1100 microns (1,001 in all)
+      Shims to stock (at most 1): 1050
+      If several shims fit, use the one that best centers the gap.
+      """
   })
 }

@@ -1,6 +1,6 @@
 // A shim's tolerance, and the range to aim for that it leaves.
 import server/scenarios { CommandResult, run_command }
-import /src/main { by_hand, turbine, with_tool }
+import /src/main { by_hand, section, turbine, with_tool }
 
 with scenarios
 
@@ -189,10 +189,13 @@ test "a tolerance of 0 changes nothing" {
 test "--summary keeps the range to aim for, which has no commas" {
   given = by_hand.replace("gap 8 12", "tolerance 1000\ngap -3000 5000")
   with_tool(() => {
-    expect run_command("- --summary", input: given).stdout.lines()[4..6] == [
-      "Allowed gap: -3000 to 5000 microns",
-      "Aim for: -2000 to 4000 microns (shim tolerance 1000)",
-    ]
+    expect section(run_command("- --summary", input: given).stdout, "Allowed gap") == """
+      Allowed gap: -3000 to 5000 microns
+      Aim for: -2000 to 4000 microns (shim tolerance 1000)
+      Catalog: 10 to 30 microns (3 in all)
+      Shims to stock (at most 2): none
+      If several shims fit, use the thinnest.
+      """
   })
 }
 
