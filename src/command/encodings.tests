@@ -50,3 +50,50 @@ test "NEL, LS and PS end a line only in a design that's UTF-8 throughout" {
       }
   })
 }
+
+test "a design may mix a byte-order mark, line endings, tabs, signs and leading zeros" {
+  given = "\u{feff}add\tHousing\r\n+0120\t2\r\n95 01 # undersize\r\n100 +3\r\ncatalog 30 20\r"
+    + "subtract Shaft\u{c}100 3\u{b}110 1\r\n\r\n"
+    + "catalog 20 10\r\nprefer thinnest\r\nstock 2\r\ngap -05 +2"
+  printed = """
+    Gap  Combinations      Odds  Outcome
+    -15             1   4.1667%  unfixable
+    -10             3  12.5000%  unfixable
+     -5             3  12.5000%  no shim needed
+      0             9  37.5000%  no shim needed
+     10             2   8.3333%  shim 10
+     20             6  25.0000%  shim 20
+
+    Pieces  Smallest  Largest  Part
+         6        95      120  add Housing
+         4       100      110  subtract Shaft
+
+    Allowed gap: -5 to 2 microns
+    Catalog: 10 to 30 microns (3 in all)
+    Shims to stock (at most 2): 10 20
+    If several shims fit, use the thinnest.
+
+    Outcome         Combinations       Odds  Expected per 1,000
+    shim 10                    2    8.3333%               83.33
+    shim 20                    6   25.0000%              250.00
+    no shim needed            12   50.0000%              500.00
+    all fixed                 20   83.3333%              833.33
+    unfixable                  4   16.6667%              166.67
+    total                     24  100.0000%            1,000.00
+
+    """
+  with_tool(() => {
+    expect run_command("-", input: given) == CommandResult { stdout: printed }
+  })
+}
+
+test "each line ending counts once toward a mistake's line number" {
+  given =
+    "gap 40 60\r\nstock 1\rprefer centered\nadd Housing\u{b}250 1\u{c}catalog 180 190\n200 210\n"
+  with_tool(() => {
+    expect run_command("-", input: given) == CommandResult {
+      exit_code: 1,
+      stderr: "shims: line 7: sizes belong directly below an `add NAME` or `subtract NAME` line\n",
+    }
+  })
+}

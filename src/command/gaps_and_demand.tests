@@ -137,3 +137,42 @@ test "odds and demand are right when the counts pass 128 bits" {
     ]
   })
 }
+
+test "odds and demand that are very near none or all are marked in both tables" {
+  given = """
+    gap 40 60
+    catalog 100 200
+    stock 2
+    prefer thickest
+    add Housing
+    250 99999998
+    150 1
+    10 1
+    """
+  printed = """
+    Gap  Combinations       Odds  Outcome
+     10             1   <0.0001%  unfixable
+    150             1   <0.0001%  shim 100
+    250    99,999,998  >99.9999%  shim 200
+
+         Pieces  Smallest  Largest  Part
+    100,000,000        10      250  add Housing
+
+    Allowed gap: 40 to 60 microns
+    Catalog: 100 to 200 microns (2 in all)
+    Shims to stock (at most 2): 100 200
+    If several shims fit, use the thickest.
+
+    Outcome         Combinations       Odds  Expected per 25,000
+    shim 100                   1   <0.0001%                <0.01
+    shim 200          99,999,998  >99.9999%           >24,999.99
+    no shim needed             0    0.0000%                 0.00
+    all fixed         99,999,999  >99.9999%           >24,999.99
+    unfixable                  1   <0.0001%                <0.01
+    total            100,000,000  100.0000%            25,000.00
+
+    """
+  with_tool(() => {
+    expect run_command("- --batch 25000", input: given) == CommandResult { stdout: printed }
+  })
+}

@@ -16,6 +16,15 @@ test "each mistake has its message and exit code" {
   })
 }
 
+test "a part whose counts are all 0 is refused on its own line" {
+  given = "gap 40 60\ncatalog 200\nstock 1\nprefer centered\nadd Housing\n250 1\n"
+    + "subtract Disk\n10 0\n20 0\n"
+  with_tool(() => {
+    expect run_command("-", input: given)
+      == CommandResult { exit_code: 1, stderr: "shims: line 7: this part has no measured pieces\n" }
+  })
+}
+
 test "a reader that goes away ends the tool with 141" {
   with_tool(() => {
     process = start_command("in")

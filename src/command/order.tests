@@ -160,6 +160,85 @@ test "an order holds the largest shelf and pack" {
   })
 }
 
+test "the lowest percent is accepted, and a tiny risk is marked" {
+  given = """
+    gap 0 0
+    catalog 10 20
+    stock 2
+    prefer thinnest
+    shelf 10 29
+    add Ring
+    10 1
+    20 1
+    """
+  printed = """
+    Pieces  Smallest  Largest  Part
+         2        10       20  add Ring
+
+    Allowed gap: 0 to 0 microns
+    Catalog: 10 to 20 microns (2 in all)
+    Shims to stock (at most 2): 10 20
+    If several shims fit, use the thinnest.
+
+    Outcome         Combinations       Odds  Expected per 30
+    shim 10                    1   50.0000%            15.00
+    shim 20                    1   50.0000%            15.00
+    no shim needed             0    0.0000%             0.00
+    all fixed                  2  100.0000%            30.00
+    unfixable                  0    0.0000%             0.00
+    total                      2  100.0000%            30.00
+
+    Order for a batch of 30, 0.01% sure, in packs of 1:
+    Shim  Need  Shelf  Buy      Risk
+      10    15     29    0  <0.0001%
+      20    15      0   15  42.7768%
+
+    """
+  with_tool(() => {
+    expect run_command("- --summary --batch 30 --order 0.01", input: given)
+      == CommandResult { stdout: printed }
+  })
+}
+
+test "a shim that every assembly gets is bought for the whole of the largest batch" {
+  given = """
+    gap 40 60
+    catalog 200
+    stock 1
+    prefer centered
+    shelf 200 1200
+    pack 3000
+    add Housing
+    245 2
+    255 1
+    """
+  printed = """
+    Pieces  Smallest  Largest  Part
+         3       245      255  add Housing
+
+    Allowed gap: 40 to 60 microns
+    Catalog: 200 to 200 microns (1 in all)
+    Shims to stock (at most 1): 200
+    If several shims fit, use the one that best centers the gap.
+
+    Outcome         Combinations       Odds  Expected per 10,000
+    shim 200                   3  100.0000%            10,000.00
+    no shim needed             0    0.0000%                 0.00
+    all fixed                  3  100.0000%            10,000.00
+    unfixable                  0    0.0000%                 0.00
+    total                      3  100.0000%            10,000.00
+
+    Order for a batch of 10,000, 99.99% sure, in packs of 3,000:
+    Shim    Need  Shelf    Buy     Risk
+     200  10,000  1,200  9,000  0.0000%
+
+    """
+  with_tool(() => {
+    expect run_command("- --summary --batch 10000 --order 99.99", input: given)
+      == CommandResult { stdout: printed }
+  })
+}
+
 test "a bad percent is refused, and so is a batch above 10,000 with --order" {
   with_tool(() => {
     expect run_command("in --order 0") == CommandResult {

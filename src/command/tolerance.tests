@@ -221,3 +221,13 @@ test "a tolerance that's too wide, malformed or repeated is refused" {
     }
   })
 }
+
+test "a tolerance that's too wide is only reported if there's no other mistake" {
+  given = "tolerance 11\ngap 40 60\nstock 1\nprefer centered\nadd Housing\n250 1\n"
+  with_tool(() => {
+    expect run_command("-", input: given) == CommandResult {
+      exit_code: 1,
+      stderr: "shims: the design has no `catalog THICKNESS...` line\n",
+    }
+  })
+}
