@@ -1,8 +1,8 @@
+import ./stack { tallies_of }
+
 // The counts are powers of ten, so a total shows which gaps went into it.
 fn demand_with(preference: Preference) -> Demand {
-  tallies = [(5, 1), (15, 10), (45, 100), (50, 1000), (55, 10_000), (99, 100_000)].map(
-    ((gap, count)) => Tally { gap, count: Nat.from_u64(u64(count)) }
-  )
+  tallies = tallies_of([(5, 1), (15, 10), (45, 100), (50, 1000), (55, 10_000), (99, 100_000)])
   credit(tallies, Allowed { low: 10, high: 20 }, [30, 40, 70], preference)
 }
 

@@ -1,6 +1,7 @@
 import big { Nat }
 import random
 import ./model
+import ./stack { tallies_of }
 
 // `counts` has each gap and its count, narrowest first.
 fn best(
@@ -12,9 +13,8 @@ fn best(
   preference: Preference,
   tolerance: fit.Tolerance = 0,
 ) -> List<Int> {
-  tallies = counts.map(((gap, count)) => Tally { gap, count: Nat.from_u64(u64(count)) })
   allowed = Allowed { low, high, tolerance }
-  best_shims(tallies, allowed, catalog, limit, preference).map(shim => Int(shim))
+  best_shims(tallies_of(counts), allowed, catalog, limit, preference).map(shim => Int(shim))
 }
 
 test "thinnest and thickest take the two ends of a tie" {

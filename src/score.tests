@@ -1,5 +1,6 @@
 import big { Nat }
 import ./model
+import ./stack { tallies_of }
 
 type NearbyGap = Int where -10 <= it <= 30
 
@@ -8,8 +9,7 @@ test "an overlap is the lower score, added up over every assembly" (
   shop: model.Shop,
 ) {
   high = shop.high()
-  counts = model.histogram(gaps)
-  tallies = counts.map(((gap, count)) => Tally { gap, count: Nat.from_u64(u64(count)) })
+  tallies = tallies_of(model.histogram(gaps))
   scores = Scores.new(tallies, Allowed { low: shop.low, high, tolerance: shop.tolerance })
   needy = gaps.filter(gap => not shop.accepts(gap))
   bonus = needy.size * shop.width + 1

@@ -1,5 +1,10 @@
 import ./model
 
+// `counts` has each gap and its count, narrowest first.
+pub fn tallies_of(counts: [(Int, Int)]) -> List<Tally> {
+  counts.map(((gap, count)) => Tally { gap, count: Nat.from_u64(u64(count)) })
+}
+
 fn part_of(direction: Direction, sizes: [(Int, Int)]) -> Part {
   measurements = histogram(sizes.map(((size, pieces)) => Measurement { size, pieces }))
   Part { name: "part", direction, measurements }
@@ -29,8 +34,8 @@ test "gaps outgrow 64 bits" {
 
 test "matches building every assembly" (small: model.SmallStack) {
   parts = small.map(part => {
-    measurements = histogram(part.sizes.map(((size, pieces)) => Measurement { size, pieces }))
-    Part { name: "part", direction: if part.adds { :add } else { :subtract }, measurements }
+    sizes = part.sizes.map(((size, pieces)) => (Int(size), Int(pieces)))
+    part_of(if part.adds { :add } else { :subtract }, sizes)
   })
 
   expected = model.histogram(model.assemblies(small)).map(((gap, count)) => "{gap}:{count}")
