@@ -70,8 +70,8 @@ test "a number may have a plus sign or leading zeros" {
   expect parse(valid.replace("-5 10", "-05 +10")) == parse(valid)
 }
 
-type Count = Int where it >= 1
-type Lines = List<(Microns, Count)> where 1 <= it.size <= 4
+type PositiveCount = Int where it >= 1
+type Lines = List<(Microns, PositiveCount)> where 1 <= it.size <= 4
 type Parts = List<(Direction, Lines)> where 1 <= it.size <= 4
 type Catalog = List<Thickness> where 1 <= it.size <= 6
 

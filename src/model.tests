@@ -28,9 +28,12 @@ pub fn assemblies(parts: [SmallPart]) -> List<Int> {
 }
 
 // Each gap, narrowest first, with the number of assemblies that have it.
-pub fn histogram(gaps: [Int]) -> List<(Int, Int)> {
+pub fn gap_counts(gaps: [Int]) -> List<(Int, Int)> {
   Set.of(gaps).keys().sorted().map(gap => (gap, gaps.count(other => other == gap)))
 }
+
+// A gap before any shim goes in, within reach of the shims below.
+pub type NearbyGap = Int where -10 <= it <= 30
 
 pub type SmallGap = Int where -8 <= it <= 8
 pub type SmallShim = Int where 1 <= it <= 20
@@ -147,7 +150,7 @@ pub fn report_lines(parts: [SmallPart], shop: Shop, preference: Str, batch: Int)
   gaps = assemblies(parts)
   stocked = shop.best_set(gaps, preference)
   var lines: List<Text> = ["Gap Combinations Odds Outcome"], counts = Map<Text, Int>()
-  for (gap, count) in histogram(gaps) {
+  for (gap, count) in gap_counts(gaps) {
     outcome = match shop.shim_for(gap, stocked, preference) {
       some(shim) => "shim {shim}"
       none => if shop.accepts(gap) { "no shim needed" } else { "unfixable" }

@@ -98,14 +98,12 @@ test "the largest tolerance doesn't overflow" {
 
 fn compare_with_model(gaps: [Int], shop: model.Shop, preference: Preference) {
   catalog = shop.catalog.map(shim => Thickness(shim))
-  counts = model.histogram(gaps)
+  counts = model.gap_counts(gaps)
   expect best(counts, shop.low, shop.high(), catalog, shop.stock, preference, shop.tolerance)
     == shop.best_set(gaps, preference.name)
 }
 
-type NearbyGap = Int where -10 <= it <= 30
-
-test "matches trying every set" (nearby: List<NearbyGap>, shop: model.Shop) {
+test "matches trying every set" (nearby: List<model.NearbyGap>, shop: model.Shop) {
   for preference in Preference.all { compare_with_model(nearby, shop, preference) }
 }
 

@@ -2,14 +2,12 @@ import big { Nat }
 import ./model
 import ./stack { tallies_of }
 
-type NearbyGap = Int where -10 <= it <= 30
-
 test "an overlap is the lower score, added up over every assembly" (
-  gaps: List<NearbyGap>,
+  gaps: List<model.NearbyGap>,
   shop: model.Shop,
 ) {
   high = shop.high()
-  tallies = tallies_of(model.histogram(gaps))
+  tallies = tallies_of(model.gap_counts(gaps))
   scores = Scores.new(tallies, Allowed { low: shop.low, high, tolerance: shop.tolerance })
   needy = gaps.filter(gap => not shop.accepts(gap))
   bonus = needy.size * shop.width + 1

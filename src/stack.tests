@@ -38,6 +38,6 @@ test "matches building every assembly" (small: model.SmallStack) {
     part_of(if part.adds { :add } else { :subtract }, sizes)
   })
 
-  expected = model.histogram(model.assemblies(small)).map(((gap, count)) => "{gap}:{count}")
+  expected = model.gap_counts(model.assemblies(small)).map(((gap, count)) => "{gap}:{count}")
   expect listed(parts) == expected.join(" ")
 }

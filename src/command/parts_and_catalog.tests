@@ -72,11 +72,11 @@ test "a repeated size's counts add up exactly, even past 64 bits" {
   })
 }
 
-type Count = Int where it >= 0
+type CountOrZero = Int where it >= 0
 
 test "the report is the same however a part's pieces are split among lines, in any order" (
   parts: model.SmallStack,
-  ring: List<(model.SmallSize, Count)>,
+  ring: List<(model.SmallSize, CountOrZero)>,
   shop: model.Shop,
   preference: fit.Preference,
 ) {
