@@ -4,20 +4,20 @@
 import cli
 import io
 import system
+import ./batches { Batch, max_order_batch }
 import ./design
 import ./order
 import ./plan
 import ./report
-import ./shortage
 
 // Counts the part combinations for each gap, and picks the shims that rescue the most assemblies.
 data Options {
-  file: cli.FileOrDash,        // the design, or - for standard input
-  batch: report.Batch = 1000,  // give the expected demand for N assemblies
-  stock: design.Stock?,        // stock at most N thicknesses, whatever the design says
-  summary: Bool,               // leave out the table of gaps
-  order: order.Confidence?,    // say what to buy, to be PERCENT sure that the batch won't run out
-} where order is none or batch <= shortage.max_batch, "--batch can't be above 10,000 with --order"
+  file: cli.FileOrDash,      // the design, or - for standard input
+  batch: Batch = 1000,       // give the expected demand for N assemblies
+  stock: design.Stock?,      // stock at most N thicknesses, whatever the design says
+  summary: Bool,             // leave out the table of gaps
+  order: order.Confidence?,  // say what to buy, to be PERCENT sure that the batch won't run out
+} where order is none or batch <= max_order_batch, "--batch can't be above 10,000 with --order"
 
 Options is cli.Cli { file as "FILE", order as "--order PERCENT" }
 

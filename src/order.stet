@@ -1,10 +1,11 @@
 // How many of each stocked shim to buy for a batch.
 import big { Nat, power }
+import ./batches { OrderBatch }
 import ./design { Design, Pack, Shelved }
 import ./fit { Thickness }
 import ./plan { Plan }
 import ./rounding { Figure }
-import ./shortage { Batch, Batches, Shortage }
+import ./shortage { Shortage, WaysToBuild }
 
 part proofs/order
 
@@ -37,7 +38,7 @@ pub data Row { shim: Thickness, need: Int, shelf: Shelved, buy: Int, risk: Figur
 
 // `unstocked` lists the thicknesses that are on the shelf and not in the plan.
 pub data Order {
-  batch: Batch,
+  batch: OrderBatch,
   confidence: Confidence,
   pack: Pack,
   rows: List<Row>,
@@ -104,7 +105,7 @@ pub spec fn is_fewest_packs(buy: Int, lacking: Int, pack: Pack) -> Bool {
   buy % pack == 0 and max(lacking, 0) <= buy < max(lacking, 0) + pack
 }
 
-pub fn order_for(given: Design, planned: Plan, batch: Batch, confidence: Confidence) -> Order {
+pub fn order_for(given: Design, planned: Plan, batch: OrderBatch, confidence: Confidence) -> Order {
   claim result.batch == batch and result.confidence == confidence and result.pack == given.pack
 
   // Each stocked thickness has a row, in the plan's order.
@@ -122,11 +123,9 @@ pub fn order_for(given: Design, planned: Plan, batch: Batch, confidence: Confide
       or not is_enough(planned, batch, confidence, row.shim, row.shelf + row.buy - given.pack)
   }
 
-  batches = Batches(batch, planned.all_combinations())
+  ways = WaysToBuild(batch, planned.all_combinations())
   var rows = List<Row>()
-  for shim in planned.shims {
-    rows.push(row_for(given, planned, batches, confidence, shim))
-  }
+  for shim in planned.shims { rows.push(row_for(given, planned, ways, confidence, shim)) }
 
   proof shares_add_up(rows, planned, batch, confidence)
   Order { batch, confidence, pack: given.pack, rows, unstocked: unstocked(given, planned) }
@@ -135,36 +134,36 @@ pub fn order_for(given: Design, planned: Plan, batch: Batch, confidence: Confide
 fn row_for(
   given: Design,
   planned: Plan,
-  batches: Batches,
+  ways: WaysToBuild,
   confidence: Confidence,
   shim: Thickness,
 ) -> Row {
-  proved require batches.combinations.value() == combinations(planned)
-  claim result.shim == shim and is_right(result, given, planned, batches.size, confidence)
+  proved require ways.combinations.value() == combinations(planned)
+  claim result.shim == shim and is_right(result, given, planned, ways.batch, confidence)
 
-  var short = Shortage(batches, planned.credited.count(:shim(shim)))
-  limit = share_of_risk(batches, confidence, planned.shims.size)
+  var short = Shortage(ways, planned.credited.count(:shim(shim)))
+  limit = share_of_risk(ways, confidence, planned.shims.size)
   short.lower_to(limit)
   need = short.pieces
   shelf = given.shelf.get(shim) else 0
   buy = to_buy(need, shelf, given.pack)
   prove every pieces: i128 {
-    is_enough(planned, batches.size, confidence, shim, pieces) == (pieces >= need)
+    is_enough(planned, ways.batch, confidence, shim, pieces) == (pieces >= need)
   } by {
-    need_is_the_boundary(planned, batches.size, confidence, shim, limit.value(), need, pieces)
+    need_is_the_boundary(planned, ways.batch, confidence, shim, limit.value(), need, pieces)
   }
 
   Row { shim, need, shelf, buy, risk: short.risk_with(shelf + buy, Nat.from_u64(risk_units)) }
 }
 
 // The most batches that may run out of one thickness, if `stocked` of them share the risk.
-fn share_of_risk(batches: Batches, confidence: Confidence, stocked: Size) -> Nat {
+fn share_of_risk(ways: WaysToBuild, confidence: Confidence, stocked: Size) -> Nat {
   claim stocked > 0
     and result.value()
-      == batches.count.value() * (certain - confidence.hundredths) / (certain * stocked)
-  claim if batches.count.value() > 0 { result.value() < batches.count.value() }
+      == ways.count.value() * (certain - confidence.hundredths) / (certain * stocked)
+  claim if ways.count.value() > 0 { result.value() < ways.count.value() }
 
-  accepted = batches.count.mul(Nat.from_u64(u64(certain - confidence.hundredths)))
+  accepted = ways.count.mul(Nat.from_u64(u64(certain - confidence.hundredths)))
   division = accepted.div_rem(Nat.from_u64(certain).mul(Nat.from_u64(u64(stocked))))
     else panic("something is stocked")
   division.quotient

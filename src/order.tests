@@ -1,12 +1,12 @@
 // Half of the assemblies call for shim 10, a quarter for shim 20, and a quarter for none.
 const ring = "gap 0 0\ncatalog 10 20 30\nstock 3\nprefer thinnest\nadd Ring\n10 2\n20 1\n99 1\n"
 
-fn ordered(settings: Str, batch: Batch, hundredths: Int) -> Order {
+fn ordered(settings: Str, batch: OrderBatch, hundredths: Int) -> Order {
   given = design.parse(ring + settings)
   order_for(given, plan.plan_for(given), batch, Confidence { hundredths })
 }
 
-fn needs(batch: Batch, hundredths: Int) -> List<Int> {
+fn needs(batch: OrderBatch, hundredths: Int) -> List<Int> {
   ordered("", batch, hundredths).rows.map(row => row.need)
 }
 
@@ -23,7 +23,7 @@ test "the stocked thicknesses share the risk, and a chance equal to the share is
 }
 
 test "being certain takes a whole batch of each" {
-  expect needs(shortage.max_batch, certain) == [10_000, 10_000]
+  expect needs(batches.max_order_batch, certain) == [10_000, 10_000]
 }
 
 test "whole packs bring the shelf up to the need" {

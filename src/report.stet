@@ -2,14 +2,12 @@
 import big { Nat }
 import system
 import unicode
+import ./batches { Batch }
 import ./design { Design }
 import ./fit { Allowed, Outcome, Preference, Thickness }
 import ./order { Order }
 import ./plan { Plan }
 import ./rounding { Figure }
-
-// A number of assemblies to be built.
-pub type Batch = Int where it >= 1
 
 // Returns `count / total` of `whole`, rounded half up. Only an exact result is shown as 0 or as the
 // whole, so that a rare assembly never looks impossible.

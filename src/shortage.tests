@@ -2,8 +2,8 @@ import ./model
 
 fn nat(number: Int) -> Nat { Nat.from_u64(u64(number)) }
 
-fn shortage_of(count: Int, total: Int, batch: Batch) -> Shortage {
-  Shortage(Batches(batch, nat(total)), nat(count))
+fn shortage_of(count: Int, total: Int, batch: OrderBatch) -> Shortage {
+  Shortage(WaysToBuild(batch, nat(total)), nat(count))
 }
 
 fn need(take shortage: Shortage, limit: Nat) -> Int {
@@ -24,9 +24,9 @@ test "a shim that every assembly gets is needed for the whole batch" {
 
 test "one batch decides the need, however many there are" {
   // By symmetry, just half of the batches call for more than 500.
-  batches = Batches(1001, nat(2_000_000_014))
-  half = batches.count.shr(1)
-  shortage = Shortage(batches, nat(1_000_000_007))
+  ways = WaysToBuild(1001, nat(2_000_000_014))
+  half = ways.count.shr(1)
+  shortage = Shortage(ways, nat(1_000_000_007))
   expect need(shortage, half) == 500
   expect need(shortage, half.checked_sub(nat(1)) else panic("there are batches")) == 501
 }

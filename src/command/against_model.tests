@@ -1,9 +1,9 @@
 // Compares all that's printed for small designs with the slow model in src/model.tests.
 import server/scenarios { run_command }
+import /src/batches
 import /src/fit
 import /src/main { order_text, unpadded_lines, with_tool }
 import /src/model
-import /src/report
 
 with scenarios
 
@@ -32,7 +32,7 @@ test "every printed word and figure matches the model" (
   parts: model.SmallStack,
   shop: model.Shop,
   preference: fit.Preference,
-  batch: report.Batch,
+  batch: batches.Batch,
 ) {
   compare_report_with_model(parts, shop, preference, batch)
 }
