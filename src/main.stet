@@ -17,7 +17,7 @@ data Options {
   stock: design.Stock?,      // stock at most N thicknesses, whatever the design says
   summary: Bool,             // leave out the table of gaps
   order: order.Confidence?,  // say what to buy, to be PERCENT sure that the batch won't run out
-} where order is none or batch <= max_order_batch, "--batch can't be above 10,000 with --order"
+}
 
 Options is cli.Cli { file as "FILE", order as "--order PERCENT" }
 
@@ -30,8 +30,19 @@ fn report_error(exit_code: u8, message: Str) -> u8 {
   io.report(exit_code, "shims: {system.unquoted_line(message)}")
 }
 
+// The batch is tested here and not in a `where`, whose message would have to spell out the limit.
+fn read_options() -> Options {
+  options = cli.read<Options>("shims")
+  if options.order is not none and options.batch > max_order_batch {
+    limit = system.unquoted_line(max_order_batch.with_commas())
+    fail cli.invalid("shims", "--batch can't be above {limit} with --order")
+  }
+
+  options
+}
+
 fn main() -> u8 {
-  options = cli.read<Options>("shims") catch e { return cli.report(e) }
+  options = read_options() catch e { return cli.report(e) }
   input = io.reader_or_stdin(options.file.path()).read_all() catch e {
     return report_error(unreadable_input, "{e}")
   }
