@@ -4,7 +4,7 @@ import ./batches { OrderBatch }
 import ./design { Design, Pack, Shelved }
 import ./fit { Thickness }
 import ./plan { Plan }
-import ./rounding { Figure }
+import ./rounding { Figure, percent_units }
 import ./shortage { Shortage, WaysToBuild }
 
 part proofs/order
@@ -30,9 +30,6 @@ pub Confidence is FromText {
     if 1 <= hundredths <= certain { Confidence { hundredths } } else { none }
   }
 }
-
-// A risk is rounded to millionths, which is four places of a percent.
-pub const risk_units = 1_000_000
 
 pub data Row { shim: Thickness, need: Int, shelf: Shelved, buy: Int, risk: Figure }
 
@@ -96,7 +93,7 @@ pub spec fn is_right(
   is_need(planned, batch, confidence, row.shim, row.need)
     and row.shelf == (given.shelf.get(row.shim) else 0)
     and is_fewest_packs(row.buy, row.need - row.shelf, given.pack)
-    and rounding.is_rounded(row.risk, risk, all_batches(planned, batch), risk_units)
+    and rounding.is_rounded(row.risk, risk, all_batches(planned, batch), percent_units)
     and (row.risk is :nearest(units) and units.value() == 0) == (risk == 0)
 }
 
@@ -153,7 +150,7 @@ fn row_for(
     need_is_the_boundary(planned, ways.batch, confidence, shim, limit.value(), need, pieces)
   }
 
-  Row { shim, need, shelf, buy, risk: short.risk_with(shelf + buy, Nat.from_u64(risk_units)) }
+  Row { shim, need, shelf, buy, risk: short.risk_with(shelf + buy, Nat.from_u64(percent_units)) }
 }
 
 // The most batches that may run out of one thickness, if `stocked` of them share the risk.

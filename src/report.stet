@@ -7,7 +7,7 @@ import ./design { Design }
 import ./fit { Allowed, Outcome, Preference, Thickness }
 import ./order { Order }
 import ./plan { Plan }
-import ./rounding { Figure }
+import ./rounding { Figure, percent_places, percent_units }
 
 // Returns `count / total` of `whole`, rounded half up. Only an exact result is shown as 0 or as the
 // whole, so that a rare assembly never looks impossible.
@@ -30,7 +30,12 @@ fn decimal(units: Nat, places: Size) -> Text {
   digits.with_commas()
 }
 
-fn percent(count: Nat, total: Nat) -> Text { portion(count, total, 100, 4) + "%" }
+// The figure counts in `percent_units`.
+fn percent_text(figure: Figure) -> Text { written(figure, percent_places) + "%" }
+
+fn percent(count: Nat, total: Nat) -> Text {
+  percent_text(rounding.share(count, total, Nat.from_u64(percent_units)))
+}
 
 fn expected_in(batch: Batch, count: Nat, total: Nat) -> Text { portion(count, total, batch, 2) }
 
@@ -139,7 +144,7 @@ pub fn order_table(planned: Plan, ordered: Order) -> Text {
       row.need.with_commas(),
       row.shelf.text().with_commas(),
       row.buy.with_commas(),
-      written(row.risk, 4) + "%",
+      percent_text(row.risk),
     ])
   }
 

@@ -1,6 +1,10 @@
 // Rounds a share of the combinations to a whole number of units, such as hundredths of a shim.
 import big { Nat }
 
+// Odds and risks are given to this many places of a percent, so 100% is `percent_units` units.
+pub const percent_places = 4
+pub const percent_units = u64(100 * 10.pow(percent_places))
+
 // A share that would be rounded to nothing or to the whole, and isn't exactly that, is given as a
 // bound instead.
 pub type Figure = nearest(Nat) | less_than(Nat) | more_than(Nat)
