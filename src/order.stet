@@ -140,7 +140,7 @@ fn row_for(
 
   var short = Shortage(ways, planned.credited.count(:shim(shim)))
   limit = share_of_risk(ways, confidence, planned.shims.size)
-  short.lower_to(limit)
+  short.add_pieces_until_within(limit)
   need = short.pieces
   shelf = given.shelf.get(shim) else 0
   buy = to_buy(need, shelf, given.pack)

@@ -40,15 +40,16 @@ pub type Shortage {
   pub readonly credited: Nat,  // the combinations that call for the shim
   others: Nat,                 // those that don't
   pub readonly pieces: Int,
-  using_all: Nat,  // the batches that call for just `pieces`, unless that's the whole batch
-  running_out: Nat,
+  ways_using_exactly: Nat,  // the ways that call for just `pieces`, unless that's the whole batch
+  ways_running_out: Nat,    // those that call for more
 }
   claim @credited.value() > 0 and @credited.value() + @others.value() == @ways.combinations.value()
   claim 0 <= @pieces <= @ways.batch
-  claim @running_out.value()
+  claim @ways_running_out.value()
     == ways_to_run_out(@credited.value(), @others.value(), @ways.batch, @pieces)
   claim if @pieces < @ways.batch {
-    @using_all.value() == ways_to_use(@credited.value(), @others.value(), @ways.batch, @pieces)
+    @ways_using_exactly.value()
+      == ways_to_use(@credited.value(), @others.value(), @ways.batch, @pieces)
   }
 
 // How many of the batches call for more than `pieces` of a shim that `credited` combinations get.
@@ -64,13 +65,22 @@ pub fn Shortage.new(ways: WaysToBuild, credited: Nat) -> Shortage {
 
   others = ways.combinations.checked_sub(credited)
     else panic("a shim is credited with some of the combinations")
-  using_all = others.pow(ways.batch)
-  running_out = ways.count.checked_sub(using_all) else panic("those are some of the batches")
+  ways_using_exactly = others.pow(ways.batch)
+  ways_running_out =
+    ways.count.checked_sub(ways_using_exactly) else panic("those are some of the batches")
   proof every_batch_uses_some(credited.value(), others.value(), ways.batch, -1)
   proof one_more_piece(credited.value(), others.value(), ways.batch, 0)
   proof using_none(credited.value(), others.value(), ways.batch)
   proof only_one_outcome(credited.value(), ways.batch, ways.batch - 1)
-  var shortage = Shortage { ways, credited, others, pieces: 0, using_all, running_out }
+  var shortage = Shortage {
+    ways,
+    credited,
+    others,
+    pieces: 0,
+    ways_using_exactly,
+    ways_running_out,
+  }
+
   if others.is_zero() { shortage.cover_whole_batch() }
   shortage
 }
@@ -78,7 +88,7 @@ pub fn Shortage.new(ways: WaysToBuild, credited: Nat) -> Shortage {
 fn Shortage.cover_whole_batch(edit self) {
   proof whole_batch_is_enough(@credited.value(), @others.value(), @ways.batch, @ways.batch)
   @pieces = @ways.batch
-  @running_out = Nat.zero()
+  @ways_running_out = Nat.zero()
 }
 
 fn Shortage.add_piece(edit self) {
@@ -90,19 +100,19 @@ fn Shortage.add_piece(edit self) {
   // This is the ratio between neighboring terms of the binomial distribution.
   numerator = @credited.mul(Nat.from_u64(u64(@ways.batch - @pieces)))
   denominator = @others.mul(Nat.from_u64(u64(@pieces + 1)))
-  division = @using_all.mul(numerator).div_rem(denominator)
+  division = @ways_using_exactly.mul(numerator).div_rem(denominator)
     else panic("a shim that every assembly gets starts with the whole batch")
   proof divides_evenly(@credited.value(), @others.value(), @ways.batch, @pieces)
   prove division.quotient.value()
     == ways_to_use(@credited.value(), @others.value(), @ways.batch, @pieces + 1)
-  @running_out = @running_out.checked_sub(division.quotient)
+  @ways_running_out = @ways_running_out.checked_sub(division.quotient)
     else panic("those batches ran out with one piece fewer")
-  @using_all = division.quotient
+  @ways_using_exactly = division.quotient
   @pieces += 1
 }
 
 // Adds pieces until no more than `limit` batches run out.
-pub fn Shortage.lower_to(edit self, limit: Nat) {
+pub fn Shortage.add_pieces_until_within(edit self, limit: Nat) {
   proved require @ways.running_out(@credited, @pieces - 1) > limit.value()
   claim @ways == old @ways and @credited == old @credited
   claim @ways.running_out(@credited, @pieces) <= limit.value()
@@ -113,7 +123,7 @@ pub fn Shortage.lower_to(edit self, limit: Nat) {
 
   // Any fewer could run out, so there's no need to try each number.
   if limit.is_zero() { return @cover_whole_batch() }
-  while @running_out.compare(limit) > 0 { @add_piece() }
+  while @ways_running_out.compare(limit) > 0 { @add_piece() }
 }
 
 // The chance of running out with `in_hand` pieces, as a rounded share of `whole` units.
@@ -132,7 +142,7 @@ pub fn Shortage.risk_with(self, in_hand: i128, whole: Nat) -> Figure {
   // Once the chance is under half a unit, further pieces can't change the figure.
   half_unit = @ways.count.div_rem(whole.add(whole)) else panic("the whole isn't zero")
   var more = copy self
-  while more.pieces < in_hand and more.running_out.compare(half_unit.quotient) >= 0 {
+  while more.pieces < in_hand and more.ways_running_out.compare(half_unit.quotient) >= 0 {
     more.add_piece()
   }
 
@@ -140,6 +150,6 @@ pub fn Shortage.risk_with(self, in_hand: i128, whole: Nat) -> Figure {
   proof could_run_out(@credited.value(), @others.value(), @ways.batch, in_hand)
 
   // If the loop stopped early, both of these are under half a unit, and neither is none.
-  prove 0 < exact <= more.running_out.value()
-  rounding.share(more.running_out, @ways.count, whole)
+  prove 0 < exact <= more.ways_running_out.value()
+  rounding.share(more.ways_running_out, @ways.count, whole)
 }

@@ -7,7 +7,7 @@ fn shortage_of(count: Int, total: Int, batch: OrderBatch) -> Shortage {
 }
 
 fn need(take shortage: Shortage, limit: Nat) -> Int {
-  shortage.lower_to(limit)
+  shortage.add_pieces_until_within(limit)
   shortage.pieces
 }
 
