@@ -1,6 +1,9 @@
-// Reads a design file. README.md describes the format.
+// Reads a design file. README.md describes the format. The grammar is here, and what makes a line
+// is in lines.stet.
 import ./fit { Allowed, Preference, Thickness, Tolerance }
 import ./stack { Direction, Measurement, Microns, Part }
+
+part lines
 
 // The most thicknesses that the shop will stock.
 pub type Stock = Int where it >= 0
@@ -68,37 +71,12 @@ type DraftPart { line: Int, name: Text, direction: Direction, measurements: List
 type DraftTolerance { line: Int, microns: Tolerance }
 
 pub fn parse(input: [u8]) -> Design {
-  // Spreadsheets may begin a text file with a byte-order mark.
-  text = with_line_feeds(input.strip_prefix("\u{feff}") else input)
-  var draft = Draft {}, line = 0
-  for bytes in text.split('\n') {
-    line += 1
-    draft.read_line(line, bytes) catch problem { fail Invalid { line, problem } }
-  }
-
+  var draft = Draft {}
+  for_each_line(input, (line, text) => draft.read_line(line, text))
   draft.finish()
 }
 
-// NEL, LS and PS. Their bytes are ordinary text in other encodings, so they only end a line in a
-// design that's UTF-8 throughout.
-const utf8_only_endings: List<Text> = ["\u{85}", "\u{2028}", "\u{2029}"]
-
-// Turns each of the design's line endings into LF. A comment or a name runs to the end of its line,
-// so it would swallow the next one if an ending were missed.
-fn with_line_feeds(input: [u8]) -> List<u8> {
-  var text = input.replace("\r\n", "\n")
-  for ending in ["\r", "\u{b}", "\u{c}"] { text = text.replace(ending, "\n") }
-  if input.utf8() is not none {
-    for ending in utf8_only_endings { text = text.replace(ending, "\n") }
-  }
-
-  text
-}
-
-fn Draft.read_line(edit self, line: Int, bytes: [u8]) {
-  (before_comment, _) = bytes.cut('#')
-  text = before_comment.utf8() else fail Problem.not_utf8
-  if utf8_only_endings.any(ending => text.contains(ending)) { fail Problem.stray_ending }
+fn Draft.read_line(edit self, line: Int, text: Str) {
   words = text.words().list()
   first = words.first() else return
   if Direction.from_name(first) is some(direction) {
