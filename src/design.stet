@@ -67,7 +67,9 @@ type Draft {
   pack: Pack? = none,
 }
 
-type DraftPart { line: Int, name: Text, direction: Direction, measurements: List<Measurement> }
+// `size_lines` are in the file's order, and may repeat a size. `finish` adds them up.
+type DraftPart { line: Int, name: Text, direction: Direction, size_lines: List<Measurement> }
+
 type DraftTolerance { line: Int, microns: Tolerance }
 
 pub fn parse(input: [u8]) -> Design {
@@ -90,7 +92,7 @@ fn Draft.read_line(edit self, line: Int, text: Str) {
 
 fn Draft.start_part(edit self, line: Int, direction: Direction, name: Str) {
   if name.is_empty() { fail Problem.unnamed_part }
-  @parts.push(DraftPart { line, name, direction, measurements: [] })
+  @parts.push(DraftPart { line, name, direction, size_lines: [] })
   @is_in_part = true
 }
 
@@ -99,9 +101,9 @@ fn Draft.read_measurement(edit self, words: [Str]) {
   [size, pieces] = numbers(words, :bad_measurement) else fail Problem.bad_measurement
   if size < 0 or pieces < 0 { fail Problem.bad_measurement }
 
-  // A histogram may have empty bins.
+  // A count may be 0, but then it adds no piece, so the line is left out.
   if pieces > 0 {
-    @parts[@parts.size - 1].measurements.push(Measurement { size, pieces })
+    @parts[@parts.size - 1].size_lines.push(Measurement { size, pieces })
   }
 }
 
@@ -175,7 +177,7 @@ fn numbers(words: [Str], malformed: Problem) -> List<Int> {
 
 fn Draft.finish(self) -> Design {
   if @parts.is_empty() { fail missing(:no_parts) }
-  if @parts.first_where(each => each.measurements.is_empty()) is some(empty) {
+  if @parts.first_where(each => each.size_lines.is_empty()) is some(empty) {
     fail Invalid { line: empty.line, problem: :empty_part }
   }
 
@@ -195,7 +197,7 @@ fn Draft.finish(self) -> Design {
 }
 
 fn DraftPart.finish(self) -> Part {
-  Part { name: @name, direction: @direction, measurements: stack.histogram(@measurements) }
+  Part { name: @name, direction: @direction, measurements: stack.histogram(@size_lines) }
 }
 
 // This waits for the whole design, since `tolerance` may come before or after `gap`.
