@@ -57,10 +57,10 @@ fn main() -> u8 {
   io.with_stdout(print => {
     if not options.summary { print(report.gap_table(given, planned) + "\n") }
     print(report.part_table(given, planned) + "\n")
-    print(report.summary(given, planned, options.batch))
+    print(report.stock_section(given, planned, options.batch))
     if options.order is some(confidence) {
       ordered = order.order_for(given, planned, options.batch, confidence)
-      print("\n" + report.order_table(planned, ordered))
+      print("\n" + report.order_section(planned, ordered))
     }
   }) catch e {
     return report_error(lost_output, "the output is incomplete: {e}")

@@ -9,14 +9,15 @@ import ./order { Order }
 import ./plan { Plan }
 import ./rounding { Figure, percent_places, percent_units }
 
-// Returns `count / total` of `whole`, rounded half up. Only an exact result is shown as 0 or as the
+// Writes `count / total` of `whole`, rounded half up. Only an exact result is shown as 0 or as the
 // whole, so that a rare assembly never looks impossible.
-fn portion(count: Nat, total: Nat, whole: Int, places: Size) -> Text {
+fn share_text(count: Nat, total: Nat, whole: Int, places: Size) -> Text {
   all_units = Nat.from_u64(u64(whole)).mul(Nat.from_u64(10).pow(places))
-  written(rounding.share(count, total, all_units), places)
+  figure_text(rounding.share(count, total, all_units), places)
 }
 
-fn written(figure: Figure, places: Size) -> Text {
+// Writes a figure whose units are the last of these decimal places.
+fn figure_text(figure: Figure, places: Size) -> Text {
   match figure {
     :nearest(units) => decimal(units, places)
     :less_than(units) => "<{decimal(units, places)}"
@@ -31,13 +32,13 @@ fn decimal(units: Nat, places: Size) -> Text {
 }
 
 // The figure counts in `percent_units`.
-fn percent_text(figure: Figure) -> Text { written(figure, percent_places) + "%" }
+fn percent_text(figure: Figure) -> Text { figure_text(figure, percent_places) + "%" }
 
 fn percent(count: Nat, total: Nat) -> Text {
   percent_text(rounding.share(count, total, Nat.from_u64(percent_units)))
 }
 
-fn expected_in(batch: Batch, count: Nat, total: Nat) -> Text { portion(count, total, batch, 2) }
+fn expected_in(batch: Batch, count: Nat, total: Nat) -> Text { share_text(count, total, batch, 2) }
 
 fn label(outcome: Outcome) -> Text {
   match outcome {
@@ -80,8 +81,8 @@ pub fn part_table(given: Design, planned: Plan) -> Text {
   unicode.format_table(rows, [:right, :right, :right, :left])
 }
 
-// The shims to stock, and how many of each a batch is expected to use.
-pub fn summary(given: Design, planned: Plan, batch: Batch) -> Text {
+// The settings that were read, the shims to stock, and how many of each a batch is expected to use.
+pub fn stock_section(given: Design, planned: Plan, batch: Batch) -> Text {
   shims = if planned.shims.is_empty() {
     "none"
   } else {
@@ -89,7 +90,7 @@ pub fn summary(given: Design, planned: Plan, batch: Batch) -> Text {
   }
 
   """
-    {limits(given.allowed)}
+    {allowed_gap_lines(given.allowed)}
     {catalog_line(given.catalog)}
     Shims to stock (at most {given.stock}): {shims}
     If several shims fit, use {describe(given.preference)}.
@@ -98,7 +99,8 @@ pub fn summary(given: Design, planned: Plan, batch: Batch) -> Text {
     """
 }
 
-fn limits(allowed: Allowed) -> Text {
+// The allowed gap, and the range to aim for if there's a tolerance.
+fn allowed_gap_lines(allowed: Allowed) -> Text {
   var text = "Allowed gap: {allowed.low} to {allowed.high} microns"
   if allowed.tolerance > 0 {
     text += "\nAim for: {allowed.aim_low()} to {allowed.aim_high()} microns "
@@ -136,7 +138,19 @@ fn demand_table(planned: Plan, batch: Batch) -> Text {
 }
 
 // What to buy for a batch, what that won't fix, and what's on the shelf that the plan won't use.
-pub fn order_table(planned: Plan, ordered: Order) -> Text {
+pub fn order_section(planned: Plan, ordered: Order) -> Text {
+  var text = "Order for a batch of {ordered.batch.with_commas()}, {ordered.confidence}% sure, "
+  text += "in packs of {ordered.pack.with_commas()}:\n"
+  text += if ordered.rows.is_empty() { "Nothing to order.\n" } else { order_table(ordered) }
+  text += not_covered(planned, ordered.batch)
+  if not ordered.unstocked.is_empty() {
+    text += "On the shelf but not stocked: {ordered.unstocked.map(shim => "{shim}").join(" ")}\n"
+  }
+
+  text
+}
+
+fn order_table(ordered: Order) -> Text {
   var rows: List<List<Text>> = [["Shim", "Need", "Shelf", "Buy", "Risk"]]
   for row in ordered.rows {
     rows.push([
@@ -148,20 +162,7 @@ pub fn order_table(planned: Plan, ordered: Order) -> Text {
     ])
   }
 
-  var text = "Order for a batch of {ordered.batch.with_commas()}, {ordered.confidence}% sure, "
-  text += "in packs of {ordered.pack.with_commas()}:\n"
-  text += if ordered.rows.is_empty() {
-    "Nothing to order.\n"
-  } else {
-    unicode.format_table(rows, [:right, :right, :right, :right, :right])
-  }
-
-  text += not_covered(planned, ordered.batch)
-  if not ordered.unstocked.is_empty() {
-    text += "On the shelf but not stocked: {ordered.unstocked.map(shim => "{shim}").join(" ")}\n"
-  }
-
-  text
+  unicode.format_table(rows, [:right, :right, :right, :right, :right])
 }
 
 // An unfixable assembly calls for no shim, so an order's Risk says nothing of it. This line does.
@@ -180,6 +181,6 @@ pub proof fn supplies_only_change_the_order(one: Design, other: Design, batch: B
     identical(first, second)
       and gap_table(one, first) == gap_table(other, second)
       and part_table(one, first) == part_table(other, second)
-      and summary(one, first, batch) == summary(other, second, batch)
+      and stock_section(one, first, batch) == stock_section(other, second, batch)
   }
 }

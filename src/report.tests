@@ -49,7 +49,7 @@ test "one combination decides the rounding, however many there are" {
   ] {
     count = unit.mul_int(units).add_int(extra).magnitude
     expect percent(count, total) == shown_odds
-    expect portion(count, total, 16, 2) == shown_demand
+    expect share_text(count, total, 16, 2) == shown_demand
   }
 }
 
