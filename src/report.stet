@@ -40,6 +40,8 @@ fn percent(count: Nat, total: Nat) -> Text {
 
 fn expected_in(batch: Batch, count: Nat, total: Nat) -> Text { share_text(count, total, batch, 2) }
 
+fn thickness_list(shims: [Thickness]) -> Text { shims.map(shim => "{shim}").join(" ") }
+
 fn label(outcome: Outcome) -> Text {
   match outcome {
     :needs_no_shim => "no shim needed"
@@ -71,11 +73,11 @@ pub fn gap_table(given: Design, planned: Plan) -> Text {
 pub fn part_table(given: Design, planned: Plan) -> Text {
   var rows: List<List<Text>> = [["Pieces", "Smallest", "Largest", "Part"]]
   for at, part in given.parts {
-    sizes = part.measurements.map(each => each.size)
-    (some(smallest), some(largest)) = (sizes.min(), sizes.max())
+    (some(smallest), some(largest)) = (part.measurements.first(), part.measurements.last())
       else panic("a part with no pieces is refused when the design is read")
     name = system.unquoted_line("{part.direction.name} {part.name}")
-    rows.push([planned.pieces[at].decimal().with_commas(), "{smallest}", "{largest}", "{name}"])
+    pieces = planned.pieces[at].decimal().with_commas()
+    rows.push([pieces, "{smallest.size}", "{largest.size}", "{name}"])
   }
 
   unicode.format_table(rows, [:right, :right, :right, :left])
@@ -83,12 +85,7 @@ pub fn part_table(given: Design, planned: Plan) -> Text {
 
 // The settings that were read, the shims to stock, and how many of each a batch is expected to use.
 pub fn stock_section(given: Design, planned: Plan, batch: Batch) -> Text {
-  shims = if planned.shims.is_empty() {
-    "none"
-  } else {
-    planned.shims.map(shim => "{shim}").join(" ")
-  }
-
+  shims = if planned.shims.is_empty() { "none" } else { thickness_list(planned.shims) }
   """
     {allowed_gap_lines(given.allowed)}
     {catalog_line(given.catalog)}
@@ -144,7 +141,7 @@ pub fn order_section(planned: Plan, ordered: Order) -> Text {
   text += if ordered.rows.is_empty() { "Nothing to order.\n" } else { order_table(ordered) }
   text += not_covered(planned, ordered.batch)
   if not ordered.unstocked.is_empty() {
-    text += "On the shelf but not stocked: {ordered.unstocked.map(shim => "{shim}").join(" ")}\n"
+    text += "On the shelf but not stocked: {thickness_list(ordered.unstocked)}\n"
   }
 
   text
