@@ -6,6 +6,7 @@
 import big { Integer }
 import ./fit { Thickness }
 import ./score { Scores }
+import ./shim_sets { shims_ascend, sorts_first }
 
 part proofs/center
 
@@ -23,14 +24,14 @@ pub spec fn are_options(options: [[Thickness]]) -> Bool {
 // The set has one of the options for each place, and ascends.
 pub spec fn is_pick(options: [[Thickness]], shims: [Thickness]) -> Bool {
   shims.size == options.size
-    and fit.shims_ascend(shims)
+    and shims_ascend(shims)
     and every place in 0..shims.size { options[place].has(shims[place]) }
 }
 
 // The chosen set scores more, or as much and is the thinner one.
 pub spec fn beats(scores: Scores, chosen: [Thickness], other: [Thickness]) -> Bool {
   lead = scores.of_set(chosen) - scores.of_set(other)
-  lead > 0 or (lead == 0 and fit.sorts_first(chosen, other))
+  lead > 0 or (lead == 0 and sorts_first(chosen, other))
 }
 
 // Picks one shim from each of `options`, each thicker than the one before. Of the sets with the

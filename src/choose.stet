@@ -7,8 +7,8 @@
 //
 // A shim may be negative here, because prefer.stet also runs this on a design's mirror image.
 import big { Nat }
-import ./demand { lost }
 import ./fit { Allowed, is_within, is_within_aim }
+import ./shim_sets { is_no_thicker, lost, shims_ascend }
 import ./stack { Tally }
 
 part proofs/choose, proofs/thickest
@@ -38,7 +38,7 @@ pub spec fn is_best(
 ) -> Bool {
   shims.size <= limit
     and is_from(catalog, shims)
-    and fit.shims_ascend(shims)
+    and shims_ascend(shims)
     and (every other: List<Int> {
       if is_from(catalog, other) and other.size <= limit {
         lost(tallies, allowed, shims) <= lost(tallies, allowed, other)
@@ -60,14 +60,9 @@ pub spec fn ties_with(
   other: [Int],
 ) -> Bool {
   is_from(catalog, other)
-    and fit.shims_ascend(other)
+    and shims_ascend(other)
     and other.size == shims.size
     and lost(tallies, allowed, other) == lost(tallies, allowed, shims)
-}
-
-// At each place, the first set's shim is no thicker than the second's.
-pub spec fn is_no_thicker(thin: [Int], thick: [Int]) -> Bool {
-  thin.size == thick.size and every place in 0..thin.size { thin[place] <= thick[place] }
 }
 
 // Returns the set of at most `limit` shims that rescues the most, thinnest first. Of the sets that

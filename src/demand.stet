@@ -1,6 +1,7 @@
 // Credits every assembly to exactly one outcome.
 import big { Nat }
 import ./fit { Allowed, Outcome, Preference, Thickness, outcome }
+import ./shim_sets { lost, shims_ascend }
 import ./stack { Tally }
 
 part proofs/demand
@@ -8,33 +9,9 @@ part proofs/demand
 // How many combinations have each outcome.
 pub data Demand { needs_no_shim: Nat, by_shim: Map<Thickness, Nat>, unfixable: Nat }
 
-// How many combinations these shims leave unfixable.
-pub spec fn lost(tallies: [Tally], allowed: Allowed, shims: [Int]) -> Int {
-  tallies.sum(tally => if fit.is_unfixable(allowed, tally.gap, shims) {
-    tally.count.value()
-  } else {
-    0
-  })
-}
-
 // How many combinations are within the allowed gap as they are.
 pub spec fn good_as_is(tallies: [Tally], allowed: Allowed) -> Int {
   tallies.sum(tally => if fit.is_within(allowed, tally.gap) { tally.count.value() } else { 0 })
-}
-
-// How far the combinations end from the middle of the allowed gap in all, in half microns.
-pub spec fn off_center(tallies: [Tally], allowed: Allowed, shims: [Thickness]) -> Int {
-  require shims.size <= Size.max_items()
-
-  tallies.sum(tally => off_center_at(tally, allowed, shims))
-}
-
-// Only those that get a shim count, each with the one that `centered` credits it to.
-pub spec fn off_center_at(tally: Tally, allowed: Allowed, shims: [Thickness]) -> Int {
-  require shims.size <= Size.max_items()
-
-  :shim(shim) = outcome(tally.gap, allowed, shims, :centered) else return 0
-  tally.count.value() * (2 * (tally.gap - shim) - (allowed.low + allowed.high)).abs()
 }
 
 pub spec fn Demand.shimmed(self) -> Int { @by_shim.values().sum(count => count.value()) }
@@ -88,7 +65,7 @@ pub fn credit(
   shims: [Thickness],
   preference: Preference,
 ) -> Demand {
-  proved require fit.shims_ascend(shims)
+  proved require shims_ascend(shims)
   claim result.needs_no_shim.value() + result.shimmed() + result.unfixable.value()
     == stack.total(tallies)
   claim result.served_by(shims) == result.shimmed()

@@ -103,18 +103,3 @@ pub fn outcome(gap: Gap, allowed: Allowed, shims: [Thickness], preference: Prefe
     fitting.min_by(shim => (rank(preference, allowed, gap, shim), shim)) else return :unfixable
   :shim(chosen)
 }
-
-// Each shim is thicker than all those before it.
-pub spec fn shims_ascend(shims: [Int]) -> Bool {
-  every later in 0..shims.size {
-    every earlier in 0..later { shims[earlier] < shims[later] }
-  }
-}
-
-// At the first place where the sets differ, if there is one, `thin` has the thinner shim.
-pub spec fn sorts_first(thin: [Int], thick: [Int]) -> Bool {
-  decreases thin.size
-
-  if thin.size == 0 or thick.size == 0 { return true }
-  thin[0] < thick[0] or (thin[0] == thick[0] and sorts_first(thin[1..], thick[1..]))
-}

@@ -5,6 +5,7 @@ import ./demand { Demand }
 import ./design { Design }
 import ./fit { Thickness }
 import ./prefer
+import ./shim_sets { lost, shims_ascend }
 import ./stack { Tally }
 
 part proofs/plan
@@ -41,18 +42,17 @@ pub fn plan_for(given: Design) -> Plan {
 
   // The shims are a set that the shop could stock, and no other such set leaves fewer unfixable.
   claim result.shims.size <= given.stock and choose.is_from(given.catalog, result.shims)
-  claim result.credited.unfixable.value()
-    == demand.lost(result.tallies, given.allowed, result.shims)
+  claim result.credited.unfixable.value() == lost(result.tallies, given.allowed, result.shims)
   claim every other: List<Thickness> {
     if choose.is_from(given.catalog, other) and other.size <= given.stock {
-      result.credited.unfixable.value() <= demand.lost(result.tallies, given.allowed, other)
+      result.credited.unfixable.value() <= lost(result.tallies, given.allowed, other)
     }
   }
 
   // Every smaller set leaves more unfixable.
   claim every other: List<Thickness> {
     if choose.is_from(given.catalog, other) and other.size < result.shims.size {
-      result.credited.unfixable.value() < demand.lost(result.tallies, given.allowed, other)
+      result.credited.unfixable.value() < lost(result.tallies, given.allowed, other)
     }
   }
 
@@ -64,7 +64,7 @@ pub fn plan_for(given: Design) -> Plan {
   }
 
   // The shims are listed thinnest first, and none of them twice.
-  claim fit.shims_ascend(result.shims)
+  claim shims_ascend(result.shims)
 
   // Each outcome is credited with just the assemblies that the design's preference gives it.
   claim every each: fit.Outcome {
@@ -91,8 +91,7 @@ pub fn plan_for(given: Design) -> Plan {
   credited = demand.credit(tallies, given.allowed, shims, given.preference)
   prove every at in 0..shims.size { credited.count(:shim(shims[at])).value() > 0 } by {
     // The set does worse without this shim, and only the assemblies credited to it can be why.
-    prove demand.lost(tallies, given.allowed, shims)
-      < demand.lost(tallies, given.allowed, shims.without(at))
+    prove lost(tallies, given.allowed, shims) < lost(tallies, given.allowed, shims.without(at))
     dropping_a_shim(tallies, given.allowed, shims, given.preference, at)
   }
 

@@ -1,9 +1,9 @@
 // Lets the design's preference choose among the equally good sets of shims.
 import ./center
-import ./choose { is_best, is_from, is_no_thicker, ties_with }
-import ./demand { lost, off_center }
+import ./choose { is_best, is_from, ties_with }
 import ./fit { Allowed, Preference, Thickness }
 import ./score { Scores }
+import ./shim_sets { is_no_thicker, lost, off_center, shims_ascend, sorts_first }
 import ./stack { Tally }
 
 part proofs/mirror, proofs/prefer
@@ -36,7 +36,7 @@ pub spec fn centers_better(
   require chosen.size <= Size.max_items(), other.size <= Size.max_items()
 
   lead = off_center(tallies, allowed, other) - off_center(tallies, allowed, chosen)
-  lead > 0 or (lead == 0 and fit.sorts_first(chosen, other))
+  lead > 0 or (lead == 0 and sorts_first(chosen, other))
 }
 
 // Returns the set of at most `limit` shims that rescues the most, thinnest first. Of the sets that

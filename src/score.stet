@@ -5,8 +5,8 @@
 // is more than all the margins together, so the set with the highest score rescues the most, and
 // then centers them best.
 import big { Integer }
-import ./demand { lost, off_center, off_center_at }
 import ./fit { Allowed, Thickness, is_within, is_within_aim, margin }
+import ./shim_sets { lost, off_center, off_center_at, shims_ascend }
 import ./stack { Tally }
 
 part proofs/score

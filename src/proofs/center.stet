@@ -147,7 +147,7 @@ proof fn follower_is_best(
   claim scores.of_set(other) - scores.shared(shim, other[0]) <= gain_of(scores, shim, tails[best])
   claim if scores.of_set(other) - scores.shared(shim, other[0])
       == gain_of(scores, shim, tails[best]) {
-    fit.sorts_first(path(options, followers, best), other)
+    sorts_first(path(options, followers, best), other)
   }
 
   if options[0].find(other[0]) is some(at) {

@@ -216,7 +216,7 @@ proof fn picks_ascend(
 ) {
   require are_steps(tallies, allowed, catalog, steps), 0 <= at <= steps.size, slots >= 0
   decreases steps.size - at
-  claim fit.shims_ascend(picks(steps, slots, at))
+  claim shims_ascend(picks(steps, slots, at))
 
   if at < steps.size {
     if slots > 0 and should_cover(steps, slots, at) and steps[at].cover is some(cover) {

@@ -9,7 +9,7 @@ proof fn one_row_grows(
   credited: Outcome,
   amount: Int,
 ) {
-  require fit.shims_ascend(shims)
+  require shims_ascend(shims)
   require if credited is :shim(chosen) { shims.has(chosen) }
   require every shim in shims {
     after.count(:shim(shim)).value()

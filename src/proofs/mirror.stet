@@ -48,7 +48,7 @@ proof fn mirror_image(
   require is_mirror(tallies, allowed, mirrored, limits)
   claim lost(mirrored, limits, flipped(shims)) == lost(tallies, allowed, shims)
   claim is_from(flipped(catalog), flipped(shims)) == is_from(catalog, shims)
-  claim fit.shims_ascend(flipped(shims)) == fit.shims_ascend(shims)
+  claim shims_ascend(flipped(shims)) == shims_ascend(shims)
 
   mirror_loses_the_same(tallies, allowed, mirrored, limits, shims)
 }

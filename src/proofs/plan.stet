@@ -10,8 +10,8 @@ proof fn dropping_a_shim(
   dropped: Int,
 ) {
   require 0 <= dropped < shims.size <= Size.max_items()
-  claim demand.lost(tallies, allowed, shims.without(dropped))
-    <= demand.lost(tallies, allowed, shims) + tallies.sum(tally => {
+  claim lost(tallies, allowed, shims.without(dropped))
+    <= lost(tallies, allowed, shims) + tallies.sum(tally => {
       if fit.outcome(tally.gap, allowed, shims, preference) == :shim(shims[dropped]) {
         tally.count.value()
       } else {

@@ -30,7 +30,7 @@ proof fn bounds_give_options(
   options: [[Thickness]],
 ) {
   require are_between(catalog, thinnest, thickest, options)
-  require is_from(catalog, thickest), fit.shims_ascend(thickest)
+  require is_from(catalog, thickest), shims_ascend(thickest)
   claim center.are_options(options)
 }
 

@@ -159,7 +159,7 @@ pub proof fn Scores.zero_overlaps_nothing(self, shim: Int) { claim @shared(0, sh
 
 // A set scores what its thinnest shim and the rest do, less that shim's overlap with the next.
 pub proof fn Scores.split_off_thinnest(self, shims: [Thickness]) {
-  require shims.size > 0, fit.shims_ascend(shims)
+  require shims.size > 0, shims_ascend(shims)
   claim @of_set(shims)
     == @shared(shims[0], shims[0])
       + if shims.size > 1 { @of_set(shims[1..]) - @shared(shims[0], shims[1]) } else { 0 }

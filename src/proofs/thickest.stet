@@ -14,7 +14,7 @@ proof fn first_difference_is_thinner(
 ) {
   require stack.gaps_ascend(tallies)
   require are_steps(tallies, allowed, catalog, steps), 0 <= at <= steps.size
-  require is_from(catalog, other), fit.shims_ascend(other), 0 <= place < other.size <= slots
+  require is_from(catalog, other), shims_ascend(other), 0 <= place < other.size <= slots
   require loss_from(tallies, allowed, other, at) <= least_loss(steps, slots, at)
   require place < picks(steps, slots, at).size
   require every same in 0..place { other[same] == picks(steps, slots, at)[same] }
@@ -64,8 +64,8 @@ proof fn swap_where_they_cross(
   outer: [Int],
   place: Int,
 ) {
-  require fit.shims_ascend(inner),
-    fit.shims_ascend(outer),
+  require shims_ascend(inner),
+    shims_ascend(outer),
     0 <= place < inner.size,
     inner.size == outer.size
   require inner[place] <= outer[place], place == 0 or outer[place - 1] <= inner[place - 1]
