@@ -6,7 +6,7 @@
 import big { Integer }
 import ./fit { Thickness }
 import ./score { Scores }
-import ./shim_sets { shims_ascend, sorts_first }
+import ./shim_sets { fits_in_a_list, shims_ascend, sorts_first }
 
 part proofs/center
 

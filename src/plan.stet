@@ -5,7 +5,7 @@ import ./demand { Demand }
 import ./design { Design }
 import ./fit { Thickness }
 import ./prefer
-import ./shim_sets { lost, shims_ascend }
+import ./shim_sets { fits_in_a_list, lost, shims_ascend }
 import ./stack { Tally }
 
 part proofs/plan

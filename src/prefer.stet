@@ -3,7 +3,7 @@ import ./center
 import ./choose { is_best, is_from, ties_with }
 import ./fit { Allowed, Preference, Thickness }
 import ./score { Scores }
-import ./shim_sets { is_no_thicker, lost, off_center, shims_ascend, sorts_first }
+import ./shim_sets { fits_in_a_list, is_no_thicker, lost, off_center, shims_ascend, sorts_first }
 import ./stack { Tally }
 
 part proofs/mirror, proofs/prefer
@@ -17,7 +17,7 @@ pub spec fn suits(
   chosen: [Thickness],
   other: [Thickness],
 ) -> Bool {
-  require chosen.size <= Size.max_items(), other.size <= Size.max_items()
+  require fits_in_a_list(chosen.size), fits_in_a_list(other.size)
 
   match preference {
     :thinnest => is_no_thicker(chosen, other)
@@ -33,7 +33,7 @@ pub spec fn centers_better(
   chosen: [Thickness],
   other: [Thickness],
 ) -> Bool {
-  require chosen.size <= Size.max_items(), other.size <= Size.max_items()
+  require fits_in_a_list(chosen.size), fits_in_a_list(other.size)
 
   lead = off_center(tallies, allowed, other) - off_center(tallies, allowed, chosen)
   lead > 0 or (lead == 0 and sorts_first(chosen, other))

@@ -6,7 +6,7 @@
 // then centers them best.
 import big { Integer }
 import ./fit { Allowed, Thickness, is_within, is_within_aim, margin }
-import ./shim_sets { lost, off_center, off_center_at, shims_ascend }
+import ./shim_sets { fits_in_a_list, lost, off_center, off_center_at, shims_ascend }
 import ./stack { Tally }
 
 part proofs/score

@@ -3,6 +3,12 @@
 import ./fit { Allowed, Thickness, outcome }
 import ./stack { Tally }
 
+// A list in a proof can be of any length, but one in the program can't. So a proof has to require
+// this before it passes a list to real code, such as `outcome`, or applies a claim about
+// `every other: List<Thickness>` to it. Each list that the program can hold meets it, so it puts no
+// limit on a design.
+pub spec fn fits_in_a_list(items: Int) -> Bool { items <= Size.max_items() }
+
 // How many combinations these shims leave unfixable.
 pub spec fn lost(tallies: [Tally], allowed: Allowed, shims: [Int]) -> Int {
   tallies.sum(tally => if fit.is_unfixable(allowed, tally.gap, shims) {
@@ -14,14 +20,14 @@ pub spec fn lost(tallies: [Tally], allowed: Allowed, shims: [Int]) -> Int {
 
 // How far the combinations end from the middle of the allowed gap in all, in half microns.
 pub spec fn off_center(tallies: [Tally], allowed: Allowed, shims: [Thickness]) -> Int {
-  require shims.size <= Size.max_items()
+  require fits_in_a_list(shims.size)
 
   tallies.sum(tally => off_center_at(tally, allowed, shims))
 }
 
 // Only those that get a shim count, each with the one that `centered` credits it to.
 pub spec fn off_center_at(tally: Tally, allowed: Allowed, shims: [Thickness]) -> Int {
-  require shims.size <= Size.max_items()
+  require fits_in_a_list(shims.size)
 
   :shim(shim) = outcome(tally.gap, allowed, shims, :centered) else return 0
   tally.count.value() * (2 * (tally.gap - shim) - (allowed.low + allowed.high)).abs()

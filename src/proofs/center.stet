@@ -143,7 +143,7 @@ proof fn follower_is_best(
   other: [Thickness],
 ) {
   require are_tails(scores, options, followers, tails), is_follower(scores, shim, tails, best)
-  require is_pick(options, other), other[0] > shim, other.size <= Size.max_items()
+  require is_pick(options, other), other[0] > shim, fits_in_a_list(other.size)
   claim scores.of_set(other) - scores.shared(shim, other[0]) <= gain_of(scores, shim, tails[best])
   claim if scores.of_set(other) - scores.shared(shim, other[0])
       == gain_of(scores, shim, tails[best]) {
@@ -163,7 +163,7 @@ proof fn longer_tail(
   best: Int,
   tail: Tail,
 ) {
-  require 1 < options.size <= Size.max_items(), options[0].has(tail.shim)
+  require 1 < options.size, fits_in_a_list(options.size), options[0].has(tail.shim)
   require are_tails(scores, options[1..], followers, shorter),
     is_follower(scores, tail.shim, shorter, best)
   require tail.score.value()
@@ -188,7 +188,7 @@ proof fn longer_tails(
   found: List<Size>,
   tails: [Tail],
 ) {
-  require 1 < options.size <= Size.max_items(), options[0].is_sorted()
+  require 1 < options.size, fits_in_a_list(options.size), options[0].is_sorted()
   require are_tails(scores, options[1..], followers, shorter)
   require are_followers(scores, options[0], shorter, found),
     are_extended(scores, options[0], shorter, found, tails)

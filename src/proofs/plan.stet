@@ -9,7 +9,7 @@ proof fn dropping_a_shim(
   preference: fit.Preference,
   dropped: Int,
 ) {
-  require 0 <= dropped < shims.size <= Size.max_items()
+  require 0 <= dropped < shims.size, fits_in_a_list(shims.size)
   claim lost(tallies, allowed, shims.without(dropped))
     <= lost(tallies, allowed, shims) + tallies.sum(tally => {
       if fit.outcome(tally.gap, allowed, shims, preference) == :shim(shims[dropped]) {

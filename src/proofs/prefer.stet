@@ -51,7 +51,7 @@ proof fn best_pick_is_best(
     }
   }
 
-  require center.is_pick(options, shims), shims.size <= Size.max_items()
+  require center.is_pick(options, shims), fits_in_a_list(shims.size)
   require every other: List<Thickness> {
     if center.is_pick(options, other) { center.beats(scores, shims, other) }
   }

@@ -177,7 +177,7 @@ pub proof fn Scores.split_off_thinnest(self, shims: [Thickness]) {
 
 // Twice the margin and the distance from the middle, in half microns, add up to the aim's width.
 proof fn score_and_distance_at(tally: Tally, allowed: Allowed, bonus: Int, shims: [Thickness]) {
-  require bonus >= 0, shims.size <= Size.max_items()
+  require bonus >= 0, fits_in_a_list(shims.size)
   claim 2 * best_at(tally, allowed, bonus, shims) + off_center_at(tally, allowed, shims)
     == if fit.is_unfixable(allowed, tally.gap, shims) {
       0
@@ -197,7 +197,7 @@ proof fn score_and_distance_at(tally: Tally, allowed: Allowed, bonus: Int, shims
 }
 
 proof fn score_and_distance(tallies: [Tally], allowed: Allowed, bonus: Int, shims: [Thickness]) {
-  require bonus >= 0, shims.size <= Size.max_items()
+  require bonus >= 0, fits_in_a_list(shims.size)
   claim 2 * tallies.sum(tally => best_at(tally, allowed, bonus, shims))
       + off_center(tallies, allowed, shims)
     == (count_of(tallies, allowed) - lost(tallies, allowed, shims))
@@ -234,7 +234,7 @@ proof fn rescued_scales(tallies: [Tally], allowed: Allowed, shims: [Thickness], 
 
 // A set that rescues fewer scores less. Of two that rescue as many, the more centered scores more.
 pub proof fn Scores.rank_sets(self, one: [Thickness], other: [Thickness]) {
-  require one.size <= Size.max_items(), other.size <= Size.max_items()
+  require fits_in_a_list(one.size), fits_in_a_list(other.size)
   claim if lost(@tallies, @allowed, one) > lost(@tallies, @allowed, other) {
     @of_set(one) < @of_set(other)
   }
