@@ -1,4 +1,5 @@
 // Finds the set of shims with the highest score, given the options for each place in it.
+// prefer.stet says where this fits in.
 //
 // A set's score is the sum of its shims' scores, less the overlap of each shim with the next. So
 // dynamic programming can work down from the thickest place, and find the best shim to follow each

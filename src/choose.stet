@@ -1,4 +1,4 @@
-// Finds the thickest of the best sets of shims to stock.
+// Finds the thickest of the best sets of shims to stock. prefer.stet says where this fits in.
 //
 // Going up from the narrowest gap, each gap is either left alone or given a shim. That shim may as
 // well be the thickest one that fits, since it reaches furthest into the wider gaps still to come.

@@ -1,4 +1,11 @@
-// Lets the design's preference choose among the equally good sets of shims.
+// Picks the shims to stock, and lets the design's preference choose among the equally good sets.
+//
+// Four modules share that job, and it starts here, at `best_shims`:
+// - choose.stet finds the thickest of the best sets, which is the answer for `thickest`.
+// - This module gets the answer for `thinnest` by running that search on a mirror image. For
+//   `centered`, it runs both, and lists the shims that lie between the two sets at each place.
+// - center.stet then picks one of those shims for each place, to make the highest score.
+// - score.stet works out the scores, so that the highest rescues the most and then centers best.
 import ./center
 import ./choose { is_best, is_from, ties_with }
 import ./fit { Allowed, Preference, Thickness }

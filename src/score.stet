@@ -1,4 +1,4 @@
-// Scores shims for the `centered` preference.
+// Scores shims for the `centered` preference. prefer.stet says where this fits in.
 //
 // A shim scores for each assembly that it rescues: a bonus, plus the margin that it leaves to the
 // nearer end of the range to aim for. A set scores what its best shim does at each gap. The bonus
@@ -72,6 +72,8 @@ fn Scores.up_to(self, widest: i128) -> read Totals {
   @totals[end]
 }
 
+// This looks needless, but the prover has stopped with an overflow when it was inline in `overlap`.
+// As a function, it gives that proof the one fact that it needs, in place of a division.
 fn halfway_between(first: i128, last: i128) -> i128 {
   claim 0 <= first + last - 2 * result <= 1
 
