@@ -6,10 +6,11 @@ with scenarios
 
 const readme: Str = embed "../../README.md"
 
-// The indented sample that follows this line of README.md.
-pub fn readme_sample(heading: Str) -> Text {
+// The indented sample below the line of README.md that ends with these words.
+pub fn readme_sample(lead_in: Str) -> Text {
   lines = readme.lines()
-  start = lines.find(heading) else panic("README.md has lost this line")
+  start =
+    lines.find_where(line => line.ends_with(lead_in)) else panic("README.md has lost this line")
   below = lines[start + 1..]
   end = below.find_where(line => not line.is_empty() and not line.starts_with("    "))
     else below.size
@@ -17,8 +18,9 @@ pub fn readme_sample(heading: Str) -> Text {
 }
 
 test "the example in README.md prints what it says" {
-  expect readme_sample("## The design file") == turbine
-  (_, some(arguments)) = readme_sample("## Running it").cut_text("\nout/shims ")
+  expect readme_sample("This one is examples/turbine.txt:") == turbine
+  (_, some(arguments)) = readme_sample("Build the command, and run it on that file:")
+      .cut_text("\nout/shims ")
     else panic("README.md no longer runs the command")
   with_file("examples/turbine.txt", turbine, () => {
     expect run_command(arguments.trim()) == CommandResult { stdout: readme_sample("That prints:") }
@@ -33,9 +35,11 @@ test "the tolerance in README.md prints what it says" {
 }
 
 test "the order in README.md prints what it says" {
-  supplies = readme_sample("Add these lines to the design above:")
+  supplies = readme_sample("Add these lines to the example's design:")
   expected = readme_sample("With `--batch 40 --order 95`, the report is then followed by:")
+  not_covered = readme_sample("With `tolerance 3` as well, this order has a line below its table:")
   with_tool(() => {
     expect order_text(turbine, supplies, "--batch 40", "95") == expected
+    expect order_text(turbine + "tolerance 3", supplies, "--batch 40", "95").contains(not_covered)
   })
 }
