@@ -87,7 +87,7 @@ Lengths are whole microns, and `#` starts a comment. The final gap is the parts 
 | `tolerance MICRONS` | Optional. Any shim may be this much thicker or thinner than it's marked. It's 0 otherwise, and at most half the allowed gap's width. |
 | `shelf THICKNESS COUNT` | Optional. Pieces that you already have, whether or not the catalog has that thickness. Counts for one thickness add up. |
 | `pack COUNT` | Optional. Shims are sold in packs of this many, or else singly. |
-| `add NAME`, `subtract NAME` | A part that widens or narrows the gap. |
+| `add NAME`, `subtract NAME` | A part that widens or narrows the gap. Its name is the rest of the line. |
 | `SIZE COUNT` | How many pieces of the part above were measured at that size. Counts for one size add up, so a gauge's log with a line for each piece will do. |
 
 The shims to stock rescue the most assemblies, with as few thicknesses as can do that. Of the sets that are left, `thickest` takes the one whose thinnest shim is thickest, then whose next shim is, and so on, and `thinnest` does the opposite. `centered` takes the one whose shimmed assemblies end nearest the middle of the allowed gap in total, and then the thinnest.
@@ -125,7 +125,7 @@ With `--batch 40 --order 95`, the report is then followed by:
      210    33     35    0  0.0905%
     On the shelf but not stocked: 170 200
 
-The risk that you accept, here 5%, is shared equally among the stocked thicknesses. Need is the fewest pieces that keep the exact chance of running out at or below that share, and Buy brings Shelf up to at least Need in whole packs. Risk is the chance of running out with Shelf plus Buy in hand.
+The risk that you accept, here 5%, is shared equally among the stocked thicknesses. Need is the fewest pieces that keep the exact chance of running out at or below that share, and Buy brings Shelf up to at least Need in whole packs. Risk is the chance of running out with Shelf plus Buy in hand, rounded like the other odds.
 
 Being sure of the shims doesn't mean that every assembly can be fixed. If any combination is unfixable, however rare, the order says how many of the batch are expected to be.
 

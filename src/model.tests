@@ -115,7 +115,8 @@ fn grouped(number: i128) -> Text {
   "{grouped(number / 1000)},{Int(number % 1000).zero_pad(3)}"
 }
 
-// Writes `count / total` of `whole` to this many places, by the rule in NOTES.md.
+// Writes `count / total` of `whole` to this many places, by the rule under "Reading the report" in
+// README.md.
 pub fn figure(count: Int, total: Int, whole: Int, places: Size) -> Text {
   scale = 10.pow(places)
   scaled = i128(count) * whole * scale

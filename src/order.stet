@@ -81,7 +81,7 @@ pub spec fn is_need(
   }
 }
 
-// The row follows the rules in NOTES.md for Need, Shelf, Buy and Risk.
+// The row follows README.md's rules for Need, Shelf, Buy and Risk, under "Ordering for a batch".
 pub spec fn is_right(
   row: Row,
   given: Design,

@@ -14,7 +14,7 @@ pub spec fn is_nearest(units: Int, amount: Int, total: Int) -> Bool {
   (2 * units - 1) * total <= 2 * amount < (2 * units + 1) * total
 }
 
-// The figure is `count / total` of `whole`, by the rule in NOTES.md.
+// The figure is `count / total` of `whole`, by the rule under "Reading the report" in README.md.
 pub spec fn is_rounded(figure: Figure, count: Int, total: Int, whole: Int) -> Bool {
   match figure {
     :nearest(units) => is_nearest(units.value(), count * whole, total)
