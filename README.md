@@ -66,7 +66,7 @@ The first table has each gap that the parts can give before a shim goes in, and 
 
 The odds assume that each part is picked at random from its measured pieces. Combinations are exact. Odds and expected demand are rounded half up, each by itself, so a column may not add up in its last digit. A figure is never rounded to 0 or to the whole, but is marked as in `<0.0001%` or `>99.9999%`.
 
-The lines in between show what was read, because a slip in the design can change the answer without being a mistake that the command can see:
+A slip in the design can change the answer with no warning, so the report also shows what was read:
 - Check the table of parts against what you measured. A slip such as `add Ring 12 9` is read as a name, and its pieces go uncounted.
 - Check the `Catalog` line too. It gives the thinnest shim that was read, the thickest, and how many different ones there are, so `catalog 1 180 1 200` shows as `1 to 200 microns (3 in all)`.
 
@@ -145,7 +145,7 @@ The limit of this rule is that it goes by the bytes, and can't know which encodi
 Saving the whole design as UTF-8 avoids both.
 
 ## What's proved
-The proofs cover the calculation, for any design, whenever the command gives an answer. They start from the design as it was read, and end at the figures that are to be printed.
+The proofs cover the calculation, for any design, whenever the command gives an answer. They start from the design as it was read, and stop short of printing.
 
 For a part's `SIZE COUNT` lines (src/stack.stet):
 - Each size gets exactly the sum of its counts, and no piece is lost or counted twice.
